@@ -1,0 +1,19 @@
+# Notes
+
+## Open questions for the owner
+- **Is a target willing if it can take only some of the items?** Here it is, unless it sets
+  `needs_all`. The feedback says how many it would take, and the rest stay with the source.
+- **What if the keys ask for an effect that the innermost target doesn't allow?** Here that target
+  is unwilling, so one around it may win. The user never gets an effect other than the one asked for.
+- **Does a receipt count once its request was declined or abandoned?** Here it doesn't. The source
+  keeps its original, so at worst there are two of the item.
+
+## Rules that must always hold
+1. My drop goes to the innermost target under the pointer that is willing to take it.
+2. Each item travels in a format, and with an effect, that both its source and the target allow. If
+   my keys ask for an effect, I get that one or no drop.
+3. An original is removed if I moved it and its receipt was confirmed, once, and never otherwise.
+4. Every target that is told that my drag entered is later told, once, that it left or dropped.
+5. Letting go does what the badge and the highlight showed.
+6. A folder that I drag never lands in itself, or in anything inside it.
+7. A container opens only after I have paused over it.
