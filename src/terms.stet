@@ -1,0 +1,18 @@
+// The words that a source and a target share: formats and effects.
+
+pub type Effect = copy | move | link
+
+// A format, and the effects that one side allows with it. Effects go with a format so that a source
+// can offer a lossy one, such as a card's title, for copying but not for moving.
+pub data Terms { format: Text, effects: List<Effect> }
+
+// Whether a target's pattern covers a format that a source offers. Case is ignored, "image/*" and
+// "*/*" are wildcards, and a pattern with no parameters covers a format with any.
+pub fn covers(pattern: Str, format: Str) -> Bool {
+  if pattern == "*/*" or pattern.equals_no_case_ascii(format) { return true }
+
+  essence = format.cut(';').0.trim()
+  family = pattern.strip_suffix("/*") else return pattern.equals_no_case_ascii(essence)
+  (kind, subtype) = essence.cut('/')
+  subtype is not none and family.equals_no_case_ascii(kind)
+}
