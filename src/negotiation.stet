@@ -1,0 +1,158 @@
+// Works out what a drop would do: its target, its effect, and a format for each item.
+
+import ./payload { Item }
+import ./target { Target }
+import ./terms { Effect, Terms, covers }
+
+pub data Delivery { item: Text, format: Text }
+
+// The deliveries are in the payload's order, and leave out the items that the target can't take.
+pub data Plan { target: Text, effect: Effect, deliveries: List<Delivery> }
+
+// Plans a drop on the innermost willing target of `path`, which runs from the outermost inward.
+// `wanted` is the effect that the user's keys ask for.
+pub fn negotiate(items: [Item], path: [Target], wanted: Effect?) -> Plan? {
+  claim (result is none) == every target in path { not is_willing(target, items, wanted) }
+  claim if result is some(plan) {
+    any depth in 0..path.size {
+      is_agreed(plan, path[depth], items, wanted)
+        and every inner in depth + 1..path.size { not is_willing(path[inner], items, wanted) }
+    }
+  }
+
+  for target in reverse path {
+    effect = choose_effect(target, items, wanted) else continue
+    return Plan { target: target.id, effect, deliveries: deliveries(target, items, effect) }
+  }
+
+  none
+}
+
+fn choose_effect(target: Target, items: [Item], wanted: Effect?) -> Effect? {
+  claim (result is not none) == is_willing(target, items, wanted)
+  claim if result is some(effect) { is_possible(target, items, wanted, effect) }
+
+  // Leaving fewer items behind comes first, and the target's preference settles a tie.
+  candidates = shared_effects(target, items).filter(effect => wanted is none or wanted == effect)
+  best = try candidates.max_by(effect => count_taken(target, items, effect))
+  if target.needs_all and count_taken(target, items, best) < items.size { none } else { best }
+}
+
+// The effects with which the target can take some item, in the target's order.
+fn shared_effects(target: Target, items: [Item]) -> List<Effect> {
+  claim every effect: Effect {
+    result.has(effect) == any item in items { can_take(target, item, effect) }
+  }
+
+  var effects = List<Effect>()
+  for at, terms in target.accepts {
+    invariant every effect: Effect {
+      effects.has(effect) == any seen in target.accepts[..at] { is_shared(seen, items, effect) }
+    }
+
+    // An effect that's preferred for files has no say in a drop of text.
+    effects += terms.effects.filter(effect => is_offered(items, terms.format, effect))
+  }
+
+  effects
+}
+
+fn is_offered(items: [Item], pattern: Str, effect: Effect) -> Bool {
+  claim result == any item in items { offers(item, pattern, effect) }
+
+  items.any(item => offered_format(item, pattern, effect) is not none)
+}
+
+fn count_taken(target: Target, items: [Item], effect: Effect) -> Int {
+  claim (result == items.size) == every item in items { can_take(target, item, effect) }
+
+  items.count(item => choose_format(target, item, effect) is not none)
+}
+
+fn deliveries(target: Target, items: [Item], effect: Effect) -> List<Delivery> {
+  claim delivers(result, target, items, effect)
+
+  items.filter_map(item => Delivery {
+    item: item.id,
+    format: try choose_format(target, item, effect),
+  })
+}
+
+// The target's order decides, and the source's order settles what a wildcard leaves open.
+fn choose_format(target: Target, item: Item, effect: Effect) -> Str? {
+  claim (result is not none) == can_take(target, item, effect)
+  claim if result is some(format) { both_allow(target, item, format, effect) }
+
+  for terms in target.accepts {
+    if terms.effects.has(effect) and offered_format(item, terms.format, effect) is some(format) {
+      return format
+    }
+  }
+
+  none
+}
+
+fn offered_format(item: Item, pattern: Str, effect: Effect) -> Str? {
+  for offer in item.offers {
+    if offer.effects.has(effect) and covers(pattern, offer.format) { return offer.format }
+  }
+
+  none
+}
+
+// The claims above are written in terms of these definitions.
+
+pub spec fn is_willing(target: Target, items: [Item], wanted: Effect?) -> Bool {
+  is_possible(target, items, wanted, :copy)
+    or is_possible(target, items, wanted, :move)
+    or is_possible(target, items, wanted, :link)
+}
+
+pub spec fn is_agreed(plan: Plan, target: Target, items: [Item], wanted: Effect?) -> Bool {
+  plan.target == target.id
+    and is_possible(target, items, wanted, plan.effect)
+    and delivers(plan.deliveries, target, items, plan.effect)
+}
+
+spec fn is_possible(target: Target, items: [Item], wanted: Effect?, effect: Effect) -> Bool {
+  (wanted is none or wanted == effect)
+    and (any item in items { can_take(target, item, effect) })
+    and (not target.needs_all or every item in items { can_take(target, item, effect) })
+}
+
+// Everything that's delivered is allowed, and every item that can be delivered is.
+spec fn delivers(list: [Delivery], target: Target, items: [Item], effect: Effect) -> Bool {
+  (every delivery in list {
+    any item in items {
+      item.id == delivery.item and both_allow(target, item, delivery.format, effect)
+    }
+  })
+    and every item in items {
+      if can_take(target, item, effect) {
+        any delivery in list { delivery.item == item.id }
+      }
+    }
+}
+
+spec fn can_take(target: Target, item: Item, effect: Effect) -> Bool {
+  any offer in item.offers {
+    offer.effects.has(effect) and accepts(target, offer.format, effect)
+  }
+}
+
+spec fn both_allow(target: Target, item: Item, format: Str, effect: Effect) -> Bool {
+  accepts(target, format, effect)
+    and any offer in item.offers { offer.format == format and offer.effects.has(effect) }
+}
+
+spec fn accepts(target: Target, format: Str, effect: Effect) -> Bool {
+  any terms in target.accepts { terms.effects.has(effect) and covers(terms.format, format) }
+}
+
+spec fn is_shared(terms: Terms, items: [Item], effect: Effect) -> Bool {
+  terms.effects.has(effect) and any item in items { offers(item, terms.format, effect) }
+}
+
+spec fn offers(item: Item, pattern: Str, effect: Effect) -> Bool {
+  any offer in item.offers { offer.effects.has(effect) and covers(pattern, offer.format) }
+}

@@ -1,0 +1,11 @@
+// What a target states about itself.
+
+import ./terms { Terms }
+
+pub data Target {
+  id: Text,
+  // The formats that it takes, best first, each with its effects, best first.
+  accepts: List<Terms> = [],
+  // Whether it refuses a payload that it can only take part of.
+  needs_all: Bool = false,
+}
