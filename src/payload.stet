@@ -13,3 +13,29 @@ pub data Item {
 
 // The items that are dragged together, and the id of the source that holds them.
 pub data Payload { source: Text, items: List<Item> }
+
+pub type StartError = duplicate_item(Text)
+
+pub StartError is Shown {
+  fn text(self) -> Text {
+    match self {
+      :duplicate_item(id) => "the payload has two items called {id}"
+    }
+  }
+}
+
+// If two items shared an id, the receipt for one could remove the other.
+pub fn check_ids(items: [Item]) fails StartError {
+  claim succeeds == has_distinct_ids(items)
+
+  var seen = Set<Text>()
+  for item in items {
+    if not seen.add(item.id) { fail :duplicate_item(item.id) }
+  }
+}
+
+pub spec fn has_distinct_ids(items: [Item]) -> Bool {
+  every i in 0..items.size {
+    every j in 0..i { items[i].id != items[j].id }
+  }
+}

@@ -1,0 +1,64 @@
+import dragdrop { Feedback, Item, Keys, Options, Point, Scene, Session }
+import ./desktop {
+  dragging, file, from_disk, on_bin, on_label, on_photos, on_trips, outside, point_at,
+}
+
+test "between drags, nothing is shown and nobody is told anything" {
+  var session = Session.new()
+  expect point_at(edit session, on_photos) == [] and session.cancel() == []
+  expect session.feedback() == Feedback { badge: :hidden }
+}
+
+test "the feedback follows the pointer" {
+  var session = dragging([file("a")])
+  expect point_at(edit session, on_photos) == [:entered("window"), :entered("photos")]
+  expect session.feedback() == Feedback { badge: :allowed(:move, 1, 1), highlight: "photos" }
+
+  expect point_at(edit session, on_label) == [:left("photos"), :entered("label")]
+  expect session.feedback().highlight == "window"
+
+  expect point_at(edit session, outside) == [:left("label"), :left("window")]
+  expect session.feedback() == Feedback { badge: :refused }
+}
+
+test "a key can change the winner while the pointer is still" {
+  var session = dragging([file("a"), file("locked", [:copy])])
+  _ = point_at(edit session, on_bin)
+  expect session.feedback() == Feedback { badge: :allowed(:move, 1, 2), highlight: "bin" }
+
+  expect point_at(edit session, on_bin, Keys { control: true }) == []
+  expect session.feedback() == Feedback { badge: :allowed(:copy, 2, 2), highlight: "window" }
+}
+
+test "a session reads the keys by its convention" {
+  var session = Session.new(Options { convention: :mac })
+  _ = session.start(from_disk([file("a")]))
+  _ = point_at(edit session, on_photos, Keys { alt: true })
+  expect session.feedback().badge == :allowed(:copy, 1, 1)
+}
+
+test "a folder can't reach itself or what's inside it" {
+  var session = dragging([file("a"), Item { ..file("album"), own_targets: ["photos"] }])
+  expect point_at(edit session, each(on_photos, on_trips)) == [:entered("window")]
+  expect session.feedback().highlight == "window"
+}
+
+test "targets are left when the drag is canceled, is replaced, or loses its scene" {
+  var session = dragging([file("a")])
+  _ = point_at(edit session, on_photos)
+  notices = match each(0..3) {
+    0 => session.cancel()
+    1 => session.start(from_disk([file("b")]))
+    else => session.update(Scene.new(), Point { x: on_photos, y: 5.0 }, Keys {})
+  }
+
+  expect notices == [:left("photos"), :left("window")]
+  expect session.feedback().highlight is none and session.cancel() == []
+}
+
+test "a payload with a repeated id is refused, and the drag before it goes on" {
+  var session = dragging([file("a")])
+  _ = point_at(edit session, on_photos)
+  expect session.start(from_disk([file("b"), file("c"), file("b")])) fails :duplicate_item("b")
+  expect session.feedback().highlight == "photos"
+}
