@@ -12,15 +12,18 @@ import ./src/payload { check_ids }
 import ./src/scene
 import ./src/target
 import ./src/terms
+import ./src/transfers { Transfers, only_finishes, removes_just }
 
 pub type Convention = keys.Convention
 pub type Effect = terms.Effect
 pub type Item = payload.Item
 pub type Keys = keys.Keys
 pub type Notice = notice.Notice
+pub type Outcome = notice.Outcome
 pub type Payload = payload.Payload
 pub type Point = scene.Point
 pub type Rect = scene.Rect
+pub type Request = notice.Request
 pub type Scene = scene.Scene
 pub type SceneError = scene.SceneError
 pub type StartError = payload.StartError
@@ -39,7 +42,7 @@ pub data Feedback {
 }
 
 // Follows one pointer's drags, one after another. Keep it for as long as the program runs.
-pub type Session { options: Options, drag: Drag? = none }
+pub type Session { options: Options, drag: Drag? = none, transfers: Transfers = Transfers.new() }
 
 pub fn Session.new(options: Options = Options {}) -> Session { Session { options } }
 
@@ -47,6 +50,7 @@ pub fn Session.new(options: Options = Options {}) -> Session { Session { options
 // when its button's release was lost, is canceled.
 pub fn Session.start(edit self, take payload: Payload) -> List<Notice> fails StartError {
   claim if succeeds { tells_targets(result, old self, self) } else { identical(self, old self) }
+  claim identical(@transfers, old @transfers) and if succeeds { only_hovers(result) }
 
   check_ids(payload.items)
   notices = @cancel()
@@ -57,6 +61,7 @@ pub fn Session.start(edit self, take payload: Payload) -> List<Notice> fails Sta
 // Call this whenever the pointer, the keys or the scene change. Between drags it does nothing.
 pub fn Session.update(edit self, scene: Scene, pointer: Point, keys: Keys) -> List<Notice> {
   claim tells_targets(result, old self, self)
+  claim identical(@transfers, old @transfers) and only_hovers(result)
   claim @drag?.payload == (old @drag)?.payload
   claim if @drag is some(drag) {
     is_reachable_part(drag.path, scene.targets_at(pointer), drag.payload.items)
@@ -78,15 +83,92 @@ pub fn Session.feedback(self) -> Feedback {
 // Ends the drag, if there is one, with no drop.
 pub fn Session.cancel(edit self) -> List<Notice> {
   claim tells_targets(result, old self, self) and @drag is none
+  claim identical(@transfers, old @transfers) and only_hovers(result)
 
   drag = @drag.take() else return []
   drag.hover.end(winner: none)
+}
+
+// Ends the drag by doing what the feedback shows. If no target is highlighted, that's a cancel.
+pub fn Session.drop(edit self) -> List<Notice> {
+  claim tells_targets(result, old self, self) and @drag is none
+  claim every id: Text {
+    result.has(:dropped(id)) == ((old self).feedback().highlight == id)
+  }
+
+  claim every request: Request {
+    result.has(:fetch(request)) == (old self).has_planned(request)
+  }
+
+  claim every request: Request {
+    @awaits(request) == ((old self).awaits(request) or result.has(:fetch(request)))
+  }
+
+  claim every notice in result { notice is :left(_) | :dropped(_) | :fetch(_) }
+
+  drag = @drag.take() else return []
+  plan = drag.plan else return drag.hover.end(winner: none)
+  drag.hover.end(winner: plan.target) + @transfers.begin(drag.payload, plan)
+}
+
+// Says that the target has safely stored a request's item. If it was moved, the source is now told
+// to remove it. This does nothing if the request was already answered or abandoned.
+pub fn Session.confirm(edit self, request: Request) -> List<Notice> {
+  claim if (old self).awaits(request) and request.effect == :move {
+    removes_just(result, request)
+  } else {
+    only_finishes(result)
+  }
+
+  claim every other: Request {
+    @awaits(other) == ((old self).awaits(other) and other != request)
+  }
+
+  @transfers.answer(request, is_received: true)
+}
+
+// Says that a request's item couldn't be fetched or stored, so the source keeps it.
+pub fn Session.decline(edit self, request: Request) -> List<Notice> {
+  claim only_finishes(result)
+  claim every other: Request {
+    @awaits(other) == ((old self).awaits(other) and other != request)
+  }
+
+  @transfers.answer(request, is_received: false)
+}
+
+// Declines all of a transfer's unanswered requests, as when the user stops it or it takes too long.
+pub fn Session.abandon(edit self, transfer: Int) -> List<Notice> {
+  claim only_finishes(result)
+  claim every request: Request {
+    @awaits(request) == ((old self).awaits(request) and request.transfer != transfer)
+  }
+
+  @transfers.finish(transfer)
 }
 
 // The claims above are written in terms of these definitions.
 
 pub spec fn Session.is_over(self, target: Text) -> Bool {
   @drag is some(drag) and drag.hover.entered.has(target)
+}
+
+// Whether a drop made this request, and it hasn't been answered or abandoned.
+pub spec fn Session.awaits(self, request: Request) -> Bool { @transfers.awaits(request) }
+
+// Whether this request is part of what has been negotiated for the drag.
+spec fn Session.has_planned(self, request: Request) -> Bool {
+  @drag is some(drag)
+    and drag.plan is some(plan)
+    and request.transfer == @transfers.next_number
+    and request.source == drag.payload.source
+    and request.target == plan.target
+    and request.effect == plan.effect
+    and any each in plan.deliveries { each.item == request.item and each.format == request.format }
+}
+
+spec fn only_hovers(notices: [Notice]) -> Bool {
+  every notice in notices { notice is :entered(_) | :left(_) }
 }
 
 // Each target that a call enters or leaves is told so once, and no other is told either.

@@ -1,5 +1,7 @@
 // What a session asks the program to pass on to sources and targets.
 
+import ./terms { Effect }
+
 // Notices come in lists, and are meant to be delivered in order.
 pub type Notice =
   // The drag is now over this target, willing or not. One `left` or `dropped` will follow.
@@ -8,6 +10,25 @@ pub type Notice =
   | left(target: Text)
   // The drag was dropped on this target.
   | dropped(target: Text)
+  // Get an item's data from its source and give it to the target. Then confirm or decline this.
+  | fetch(Request)
+  // A moved item has arrived, so its source should remove the original.
+  | remove(source: Text, item: Text)
+  // The last notice of a transfer.
+  | finished(Outcome)
+
+// The requests of one drop share a `transfer` number.
+pub data Request {
+  transfer: Int,
+  source: Text,
+  item: Text,
+  target: Text,
+  format: Text,
+  effect: Effect,
+}
+
+// Each item of the payload is in one of the two lists, in the payload's order.
+pub data Outcome { transfer: Int, source: Text, received: List<Text>, left_behind: List<Text> }
 
 // How many times these notices tell a target that a drag entered.
 pub spec fn entries(notices: [Notice], target: Text) -> Int {

@@ -1,0 +1,111 @@
+// The drops whose data is still on its way, and the removals that wait for it.
+
+import ./negotiation { Plan }
+import ./notice { Notice, Outcome, Request }
+import ./payload { Payload }
+
+// A number is never reused, so a late answer to one drop can't be taken for an answer to the next.
+pub type Transfers { open: Map<Int, Transfer> = Map(), pub readonly next_number: Int = 1 }
+  claim every number, _ in @open { number < @next_number }
+
+type Transfer {
+  source: Text,
+  // Every item of the payload, even those that the target didn't ask for.
+  items: List<Text>,
+  awaited: Set<Request>,
+  received: Set<Text> = Set(),
+}
+
+pub fn Transfers.new() -> Transfers { Transfers {} }
+
+pub spec fn Transfers.awaits(self, request: Request) -> Bool {
+  @open.get(request.transfer) is some(transfer) and transfer.awaited.has(request)
+}
+
+// Returns a fetch for each of the plan's deliveries.
+pub fn Transfers.begin(edit self, payload: Payload, plan: Plan) -> List<Notice> {
+  spec expected = requests_for(old @next_number, payload.source, plan)
+
+  claim every notice in result { notice is :fetch(_) }
+  claim every request: Request { result.has(:fetch(request)) == expected.has(request) }
+  claim every request: Request {
+    @awaits(request) == ((old self).awaits(request) or expected.has(request))
+  }
+
+  claim @next_number == old @next_number + 1
+
+  requests = requests_for(@next_number, payload.source, plan)
+  items = payload.items.map(item => item.id)
+  @open[@next_number] = Transfer { source: payload.source, items, awaited: Set.of(requests) }
+  @next_number += 1
+  requests.map(request => Notice.fetch(request))
+}
+
+pub fn requests_for(transfer: Int, source: Str, plan: Plan) -> List<Request> {
+  plan.deliveries.map(delivery => Request {
+    transfer,
+    source,
+    item: delivery.item,
+    target: plan.target,
+    format: delivery.format,
+    effect: plan.effect,
+  })
+}
+
+// Takes the first answer to a request, and ignores any other.
+pub fn Transfers.answer(edit self, request: Request, is_received: Bool) -> List<Notice> {
+  claim if is_received and request.effect == :move and (old self).awaits(request) {
+    removes_just(result, request)
+  } else {
+    only_finishes(result)
+  }
+
+  claim every other: Request {
+    @awaits(other) == ((old self).awaits(other) and other != request)
+  }
+
+  claim @next_number == old @next_number
+
+  edit transfer = @open.get(request.transfer) else return []
+  if not transfer.awaited.swap_remove(request) { return [] }
+
+  var notices = List<Notice>()
+  if is_received {
+    transfer.received.add(request.item)
+    if request.effect == :move { notices.push(:remove(request.source, request.item)) }
+  }
+
+  if transfer.awaited.is_empty() { notices += @finish(request.transfer) }
+  notices
+}
+
+// Ends a transfer, whether or not its requests have all been answered.
+pub fn Transfers.finish(edit self, number: Int) -> List<Notice> {
+  claim only_finishes(result)
+  claim every request: Request {
+    @awaits(request) == ((old self).awaits(request) and request.transfer != number)
+  }
+
+  claim @next_number == old @next_number
+
+  transfer = @open.swap_remove(number) else return []
+  outcome = Outcome {
+    transfer: number,
+    source: transfer.source,
+    received: transfer.items.filter(item => transfer.received.has(item)),
+    left_behind: transfer.items.filter(item => not transfer.received.has(item)),
+  }
+
+  [:finished(outcome)]
+}
+
+// The first notice removes this request's item, and no other removes anything.
+pub spec fn removes_just(notices: [Notice], request: Request) -> Bool {
+  notices.size > 0
+    and notices[0] == :remove(request.source, request.item)
+    and only_finishes(notices[1..])
+}
+
+pub spec fn only_finishes(notices: [Notice]) -> Bool {
+  every notice in notices { notice is :finished(_) }
+}
