@@ -8,7 +8,7 @@ pub module
 import ./src/drag { Drag, is_reachable_part }
 import ./src/keys
 import ./src/notice { entries, exits }
-import ./src/payload { check_ids }
+import ./src/payload { check_ids, has_distinct_ids }
 import ./src/scene
 import ./src/target
 import ./src/terms
@@ -51,8 +51,17 @@ pub fn Session.new(options: Options = Options {}) -> Session { Session { options
 pub fn Session.start(edit self, take payload: Payload) -> List<Notice> fails StartError {
   claim if succeeds { tells_targets(result, old self, self) } else { identical(self, old self) }
   claim identical(@transfers, old @transfers) and if succeeds { only_hovers(result) }
+  claim succeeds
+    == (has_distinct_ids(old payload.items) and not (old self).is_moving_any(old payload))
 
   check_ids(payload.items)
+
+  // Two moves of one item would leave it in two places, and remove it twice.
+  moving = @transfers.moving_from(payload.source)
+  if payload.items.first_where(item => moving.has(item.id)) is some(item) {
+    fail :still_moving(item.id)
+  }
+
   notices = @cancel()
   @drag = Drag.new(payload)
   notices
@@ -155,6 +164,10 @@ pub spec fn Session.is_over(self, target: Text) -> Bool {
 
 // Whether a drop made this request, and it hasn't been answered or abandoned.
 pub spec fn Session.awaits(self, request: Request) -> Bool { @transfers.awaits(request) }
+
+spec fn Session.is_moving_any(self, payload: Payload) -> Bool {
+  any item in payload.items { @transfers.is_moving(payload.source, item.id) }
+}
 
 // Whether this request is part of what has been negotiated for the drag.
 spec fn Session.has_planned(self, request: Request) -> Bool {

@@ -22,6 +22,41 @@ pub spec fn Transfers.awaits(self, request: Request) -> Bool {
   @open.get(request.transfer) is some(transfer) and transfer.awaited.has(request)
 }
 
+pub spec fn Transfers.is_moving(self, source: Str, item: Text) -> Bool {
+  any _, transfer in @open { transfer.is_moving(source, item) }
+}
+
+spec fn Transfer.is_moving(self, source: Str, item: Text) -> Bool {
+  any request in @awaited {
+    request.effect == :move and request.source == source and request.item == item
+  }
+}
+
+// The items of a source whose moves haven't been answered yet.
+pub fn Transfers.moving_from(self, source: Str) -> Set<Text> {
+  claim every item: Text { result.has(item) == @is_moving(source, item) }
+
+  var items = Set<Text>()
+  for _, transfer in @open {
+    invariant every item: Text {
+      items.has(item)
+        == any number, seen in @open { not _rest.has(number) and seen.is_moving(source, item) }
+    }
+
+    items.extend(transfer.moving_from(source))
+  }
+
+  items
+}
+
+fn Transfer.moving_from(self, source: Str) -> List<Text> {
+  claim every item: Text { result.has(item) == @is_moving(source, item) }
+
+  @awaited.keys()
+    .filter(request => request.effect == :move and request.source == source)
+    .map(request => request.item)
+}
+
 // Returns a fetch for each of the plan's deliveries.
 pub fn Transfers.begin(edit self, payload: Payload, plan: Plan) -> List<Notice> {
   spec expected = requests_for(old @next_number, payload.source, plan)

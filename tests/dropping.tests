@@ -1,4 +1,4 @@
-import dragdrop { Item, Keys, Notice, Outcome, Request, Session }
+import dragdrop { Item, Keys, Notice, Outcome, Payload, Request, Session }
 import ./desktop { dragging, file, from_disk, on_bin, on_label, on_photos, outside, point_at }
 
 fn drop_on(edit session: Session, x: F64, items: [Item], keys: Keys = Keys {}) -> List<Request> {
@@ -90,4 +90,19 @@ test "a transfer goes on through later drags" {
   expect session.confirm(quick[0]) == [:remove("disk", "b"), finished(["b"], [], transfer: 2)]
   _ = session.cancel()
   expect session.confirm(slow[0]) == [:remove("disk", "a"), finished(["a"], [])]
+}
+
+test "an item can't be picked up again until its move is settled" {
+  var session = Session.new()
+  requests = drop_on(edit session, on_photos, [file("a"), file("b")])
+  expect session.start(from_disk([file("c"), file("a")])) fails :still_moving("a")
+  _ = session.decline(requests[0])
+  expect session.start(from_disk([file("c"), file("a")])) == []
+}
+
+test "a pending copy doesn't hold an item, and nor does another source's move" {
+  var session = Session.new()
+  _ = drop_on(edit session, on_photos, [file("a", [:copy])])
+  expect drop_on(edit session, on_photos, [file("a")]).size == 1
+  expect session.start(Payload { source: "camera", items: [file("a")] }) == []
 }
