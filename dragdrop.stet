@@ -8,6 +8,7 @@ pub module
 import ./src/drag { Drag, is_reachable_part }
 import ./src/keys
 import ./src/notice { entries, exits }
+import ./src/opener { Opener }
 import ./src/payload { check_ids, has_distinct_ids }
 import ./src/scene
 import ./src/target
@@ -15,6 +16,8 @@ import ./src/terms
 import ./src/transfers { Transfers, only_finishes, removes_just }
 
 pub type Convention = keys.Convention
+pub type Delay = opener.Delay
+pub type Distance = opener.Distance
 pub type Effect = terms.Effect
 pub type Item = payload.Item
 pub type Keys = keys.Keys
@@ -30,7 +33,13 @@ pub type StartError = payload.StartError
 pub type Target = target.Target
 pub type Terms = terms.Terms
 
-pub data Options { convention: Convention = :pc }
+pub data Options {
+  convention: Convention = :pc,
+  // How long the pointer has to pause over a container to open it.
+  open_delay: Delay = 700ms,
+  // How far the pointer may drift from where a pause began, in the scene's units.
+  pause_drift: Distance = 4.0,
+}
 
 // What to draw by the cursor. `taken` of the `offered` items would be transferred by a drop.
 pub type Badge = hidden | refused | allowed(effect: Effect, taken: Size, offered: Size)
@@ -39,6 +48,8 @@ pub data Feedback {
   badge: Badge,
   // The target that a drop would go to.
   highlight: Text? = none,
+  // The container that will open if the pointer stays where it is.
+  opening: Text? = none,
 }
 
 // Follows one pointer's drags, one after another. Keep it for as long as the program runs.
@@ -63,14 +74,26 @@ pub fn Session.start(edit self, take payload: Payload) -> List<Notice> fails Sta
   }
 
   notices = @cancel()
-  @drag = Drag.new(payload)
+  @drag = Drag.new(payload, Opener.new(@options.open_delay, @options.pause_drift))
   notices
 }
 
-// Call this whenever the pointer, the keys or the scene change. Between drags it does nothing.
-pub fn Session.update(edit self, scene: Scene, pointer: Point, keys: Keys) -> List<Notice> {
+// Call this whenever the pointer, the keys or the scene change, and when `wake_at` comes. Between
+// drags it does nothing.
+pub fn Session.update(
+  edit self,
+  scene: Scene,
+  pointer: Point,
+  keys: Keys,
+  now: MonotonicTime,
+) -> List<Notice> {
   claim tells_targets(result, old self, self)
-  claim identical(@transfers, old @transfers) and only_hovers(result)
+  claim identical(@transfers, old @transfers)
+  claim every notice in result {
+    notice is :entered(_) | :left(_)
+      or (notice is :open(id) and @is_over(id) and (old self).has_paused_over(id, now))
+  }
+
   claim @drag?.payload == (old @drag)?.payload
   claim if @drag is some(drag) {
     is_reachable_part(drag.path, scene.targets_at(pointer), drag.payload.items)
@@ -78,15 +101,24 @@ pub fn Session.update(edit self, scene: Scene, pointer: Point, keys: Keys) -> Li
   }
 
   edit drag = @drag else return []
-  drag.move_over(scene.targets_at(pointer), keys.wanted_effect(@options.convention))
+  var notices = drag.move_over(scene.targets_at(pointer), keys.wanted_effect(@options.convention))
+  if drag.opener.update(drag.path, pointer, now) is some(id) { notices.push(:open(id)) }
+  notices
+}
+
+// When to call `update` if nothing else happens first, so that a container opens on time.
+pub fn Session.wake_at(self) -> MonotonicTime? {
+  pause = try @drag?.opener.pause
+  pause.since + @options.open_delay
 }
 
 // What to draw, as of the latest call.
 pub fn Session.feedback(self) -> Feedback {
   drag = @drag else return Feedback { badge: :hidden }
-  plan = drag.plan else return Feedback { badge: :refused }
+  opening = drag.opener.pause?.container
+  plan = drag.plan else return Feedback { badge: :refused, opening }
   badge = Badge.allowed(plan.effect, plan.deliveries.size, drag.payload.items.size)
-  Feedback { badge, highlight: plan.target }
+  Feedback { badge, highlight: plan.target, opening }
 }
 
 // Ends the drag, if there is one, with no drop.
@@ -160,6 +192,10 @@ pub fn Session.abandon(edit self, transfer: Int) -> List<Notice> {
 
 pub spec fn Session.is_over(self, target: Text) -> Bool {
   @drag is some(drag) and drag.hover.entered.has(target)
+}
+
+spec fn Session.has_paused_over(self, container: Text, now: MonotonicTime) -> Bool {
+  @drag is some(drag) and drag.opener.has_waited(container, now)
 }
 
 // Whether a drop made this request, and it hasn't been answered or abandoned.

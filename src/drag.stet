@@ -3,6 +3,7 @@
 import ./hover { Hover, reports_change }
 import ./negotiation { Plan, negotiate }
 import ./notice { Notice }
+import ./opener { Opener }
 import ./payload { Item, Payload }
 import ./target { Target }
 import ./terms { Effect }
@@ -15,6 +16,7 @@ pub type Drag {
   pub readonly wanted: Effect? = none,
   pub readonly plan: Plan? = none,
   pub readonly hover: Hover = Hover.new(),
+  pub opener: Opener,
 }
   // The plan is never out of date.
   claim @plan == negotiate(@payload.items, @path, @wanted)
@@ -23,8 +25,8 @@ pub type Drag {
   }
   claim every id: Text { @own_targets.has(id) == is_own_target(@payload.items, id) }
 
-pub fn Drag.new(take payload: Payload) -> Drag {
-  Drag { own_targets: own_targets_of(payload.items), payload }
+pub fn Drag.new(take payload: Payload, take opener: Opener) -> Drag {
+  Drag { own_targets: own_targets_of(payload.items), payload, opener }
 }
 
 // `under_pointer` runs from the outermost target inward.

@@ -10,6 +10,8 @@ pub type Notice =
   | left(target: Text)
   // The drag was dropped on this target.
   | dropped(target: Text)
+  // The pointer has paused over this container. Show what's in it, and update with the new scene.
+  | open(target: Text)
   // Get an item's data from its source and give it to the target. Then confirm or decline this.
   | fetch(Request)
   // A moved item has arrived, so its source should remove the original.

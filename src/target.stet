@@ -8,4 +8,6 @@ pub data Target {
   accepts: List<Terms> = [],
   // Whether it refuses a payload that it can only take part of.
   needs_all: Bool = false,
+  // Whether it's a closed container, such as a folder or a tab, that a pause should open.
+  opens: Bool = false,
 }

@@ -18,8 +18,8 @@ pub fn folder(id: Str, effects: [Effect] = [:move, :copy, :link]) -> Target {
 pub fn desktop() -> Scene {
   var scene = Scene.new()
   scene.add(folder("window"), span(0.0, 100.0))
-  scene.add(folder("photos"), span(10.0, 40.0), inside: "window")
-  scene.add(folder("trips"), span(20.0, 30.0), inside: "photos")
+  scene.add(Target { ..folder("photos"), opens: true }, span(10.0, 40.0), inside: "window")
+  scene.add(Target { ..folder("trips"), opens: true }, span(20.0, 30.0), inside: "photos")
   scene.add(folder("bin", [:move]), span(50.0, 60.0), inside: "window")
   scene.add(Target { id: "label" }, span(70.0, 80.0), inside: "window")
   scene
@@ -38,5 +38,5 @@ pub fn dragging(items: [Item]) -> Session {
 }
 
 pub fn point_at(edit session: Session, x: F64, keys: Keys = Keys {}) -> List<Notice> {
-  session.update(desktop(), Point { x, y: 5.0 }, keys)
+  session.update(desktop(), Point { x, y: 5.0 }, keys, Clock.monotonic())
 }

@@ -12,7 +12,8 @@ test "between drags, nothing is shown and nobody is told anything" {
 test "the feedback follows the pointer" {
   var session = dragging([file("a")])
   expect point_at(edit session, on_photos) == [:entered("window"), :entered("photos")]
-  expect session.feedback() == Feedback { badge: :allowed(:move, 1, 1), highlight: "photos" }
+  expect session.feedback()
+    == Feedback { badge: :allowed(:move, 1, 1), highlight: "photos", opening: "photos" }
 
   expect point_at(edit session, on_label) == [:left("photos"), :entered("label")]
   expect session.feedback().highlight == "window"
@@ -49,7 +50,7 @@ test "targets are left when the drag is canceled, is replaced, or loses its scen
   notices = match each(0..3) {
     0 => session.cancel()
     1 => session.start(from_disk([file("b")]))
-    else => session.update(Scene.new(), Point { x: on_photos, y: 5.0 }, Keys {})
+    else => session.update(Scene.new(), Point { x: on_photos, y: 5.0 }, Keys {}, Clock.monotonic())
   }
 
   expect notices == [:left("photos"), :left("window")]

@@ -1,0 +1,76 @@
+import dragdrop { Feedback, Item, Keys, Notice, Options, Session }
+import tasks
+import ./desktop { dragging, file, from_disk, on_bin, on_photos, on_trips, on_window, point_at }
+
+fn later(edit session: Session, wait: Duration, x: F64, keys: Keys = Keys {}) -> List<Notice> {
+  _ = tasks.sleep(wait)
+  point_at(edit session, x, keys).filter(notice => notice is :open(_))
+}
+
+fn paused_at(x: F64, item: Item = file("a")) -> Session {
+  var session = dragging([item])
+  _ = point_at(edit session, x)
+  session
+}
+
+test "a container opens when the pause is up, and not before" {
+  var session = paused_at(on_photos)
+  expect session.wake_at() == Clock.monotonic() + 700ms
+  expect later(edit session, 699ms, on_photos) == []
+  expect later(edit session, 1ms, on_photos) == [:open("photos")]
+  expect session.wake_at() is none and session.feedback().opening is none
+}
+
+test "a container opens once in each visit" {
+  var session = paused_at(on_photos)
+  expect later(edit session, 1s, on_photos) == [:open("photos")]
+  for x in [on_photos, on_trips, on_photos, on_photos, on_window, on_photos] {
+    expect later(edit session, 1s, x) == []
+  }
+
+  expect later(edit session, 1s, on_photos) == [:open("photos")]
+}
+
+test "a trembling hand or a key doesn't end a pause" {
+  var session = paused_at(on_photos)
+  expect later(edit session, 400ms, on_photos + 4.0, Keys { control: true }) == []
+  expect later(edit session, 300ms, on_photos - 4.0) == [:open("photos")]
+}
+
+test "creeping across a container isn't a pause" {
+  var session = paused_at(10.0)
+  for x in [13.0, 16.0, 19.0] { expect later(edit session, 400ms, x) == [] }
+}
+
+test "a pause starts again on another container, and only the innermost opens" {
+  var session = paused_at(19.0)
+  expect later(edit session, 600ms, 20.0) == []
+  expect later(edit session, 600ms, 20.0) == []
+  expect later(edit session, 100ms, 20.0) == [:open("trips")]
+  expect later(edit session, 1h, 20.0) == []
+}
+
+test "a container that refuses the payload opens too, since what's in it may not" {
+  var session = paused_at(on_photos, Item { id: "odd", offers: [] })
+  expect session.feedback() == Feedback { badge: :refused, opening: "photos" }
+  expect later(edit session, 1s, on_photos) == [:open("photos")]
+}
+
+test "a plain target doesn't open, and nor does a folder that's being dragged" {
+  x = each(on_bin, on_photos, on_trips)
+  var session = paused_at(x, Item { ..file("album"), own_targets: ["photos"] })
+  expect session.wake_at() is none and later(edit session, 1h, x) == []
+}
+
+test "a pause doesn't outlive its drag" {
+  var session = paused_at(on_photos)
+  _ = session.start(from_disk([file("b")]))
+  expect session.wake_at() is none and later(edit session, 1s, on_photos) == []
+}
+
+test "the delay and the drift can be set" {
+  var session = Session.new(Options { open_delay: 2s, pause_drift: 8.0 })
+  _ = session.start(from_disk([file("a")]))
+  for x in [10.0, 18.0] { expect later(edit session, 1s, x) == [] }
+  expect later(edit session, 1s, 18.0) == [:open("photos")]
+}
