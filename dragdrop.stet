@@ -201,6 +201,9 @@ spec fn Session.has_paused_over(self, container: Text, now: MonotonicTime) -> Bo
 // Whether a drop made this request, and it hasn't been answered or abandoned.
 pub spec fn Session.awaits(self, request: Request) -> Bool { @transfers.awaits(request) }
 
+// Whether a transfer's number is used up, so that no later drop can have it.
+pub spec fn Session.has_numbered(self, transfer: Int) -> Bool { transfer < @transfers.next_number }
+
 spec fn Session.is_moving_any(self, payload: Payload) -> Bool {
   any item in payload.items { @transfers.is_moving(payload.source, item.id) }
 }
