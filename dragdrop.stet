@@ -5,6 +5,9 @@
 
 pub module
 
+// A panic halfway through a drag would leave targets waiting for it to end.
+must only panic explicitly
+
 import ./src/drag { Drag, is_reachable_part }
 import ./src/keys
 import ./src/notice { entries, exits }

@@ -23,6 +23,13 @@ pub SceneError is Shown {
 
 // Nodes are referred to by their positions in `nodes`, and siblings are listed from back to front.
 pub type Scene { nodes: List<Node>, roots: List<Size>, positions: Map<Text, Size> }
+  claim every root in @roots { root < @nodes.size }
+  claim every _, position in @positions { position < @nodes.size }
+
+  // A child comes after its parent, so there are no cycles.
+  claim every parent, node in @nodes {
+    every child in node.children { parent < child < @nodes.size }
+  }
 
 type Node { target: Target, bounds: Rect, children: List<Size> = [] }
 
@@ -50,8 +57,13 @@ pub fn Scene.add(edit self, take target: Target, bounds: Rect, inside: Str? = no
 
 // The targets under a point, from the outermost inward. A target hides the siblings behind it.
 pub fn Scene.targets_at(self, point: Point) -> List<Target> {
+  claim terminates
+
   var path = List<Target>(), next = @front_most(@roots, point)
   while next is some(position) {
+    invariant if next is some(at) { at < @nodes.size }
+    decreases @nodes.size - (next else @nodes.size)
+
     node = @nodes[position]
     path.push(node.target)
     next = @front_most(node.children, point)
@@ -61,5 +73,8 @@ pub fn Scene.targets_at(self, point: Point) -> List<Target> {
 }
 
 fn Scene.front_most(self, siblings: [Size], point: Point) -> Size? {
+  proved require every position in siblings { position < @nodes.size }
+  claim if result is some(position) { siblings.has(position) }
+
   siblings.last_where(position => @nodes[position].bounds.contains(point))
 }
