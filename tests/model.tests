@@ -1,0 +1,148 @@
+// Compares a session with a slow model that tries every pairing, in small generated worlds.
+
+import dragdrop { Effect, Item, Keys, Point, Scene, Target, Terms }
+import sim
+import ./desktop { dragging, span }
+
+data Pane { target: Target, from: Int, to: Int, lineage: List<Int> }
+
+// One way to hand over an item. A lower rank is preferred.
+data Pairing { item: Text, format: Text, effect: Effect, rank: (Int, Int, Int) }
+
+// Each pattern, with the formats on offer that it covers.
+const patterns: List<(Text, List<Text>)> = [
+  ("text/plain", ["text/plain"]),
+  ("image/png", ["image/png"]),
+  ("image/*", ["image/png", "image/gif"]),
+  ("*/*", ["text/plain", "image/png", "image/gif"]),
+]
+
+fn some_terms(formats: [Text]) -> List<Terms> {
+  List.filled_by(Sim.below(4), _ => Terms {
+    format: formats[Sim.below(formats.size)],
+    effects: List.filled_by(Sim.below(4), _ => Effect.all[Sim.below(3)]),
+  })
+}
+
+fn some_panes(count: Int) -> List<Pane> {
+  var panes = List<Pane>()
+  for number in 0..count {
+    accepts = some_terms(patterns.map(pattern => pattern.0))
+    target = Target { id: "{number}", accepts, needs_all: Sim.below(4) == 3 }
+    ancestors: List<Int> = panes.get(Sim.below(number + 1))?.lineage else []
+    panes.push(Pane {
+      target,
+      from: Sim.below(3),
+      to: 5 - Sim.below(3),
+      lineage: ancestors + [number],
+    })
+  }
+
+  panes
+}
+
+fn some_items(count: Int) -> List<Item> {
+  List.filled_by(count, number => Item {
+    id: "item {number}",
+    offers: some_terms(["text/plain", "image/png", "image/gif"]),
+    own_targets: ["{20 - Sim.below(21)}"],
+  })
+}
+
+fn scene_of(panes: [Pane]) -> Scene {
+  var scene = Scene.new()
+  for pane in panes {
+    parent = pane.lineage.get(pane.lineage.size - 2).map(number => "{number}")
+    scene.add(pane.target, span(F64(pane.from), F64(pane.to)), inside: parent)
+  }
+
+  scene
+}
+
+// Panes are painted in the order of their lineages, and the pointer is on the last one painted.
+fn model_path(panes: [Pane], items: [Item], x: Int) -> List<Target> {
+  showing = panes.filter(pane => pane.lineage.all(at => panes[at].from <= x < panes[at].to))
+  top = showing.max_by(pane => pane.lineage) else return []
+  var path = List<Target>()
+  for at in top.lineage {
+    if items.any(item => item.own_targets.has("{at}")) { break }
+    path.push(panes[at].target)
+  }
+
+  path
+}
+
+fn pairings(target: Target, item: Item) -> List<Pairing> {
+  var found = List<Pairing>()
+  for i, terms in target.accepts {
+    for j, effect in terms.effects {
+      for k, offer in item.offers {
+        is_covered =
+          patterns.any(((name, formats)) => name == terms.format and formats.has(offer.format))
+        if is_covered and offer.effects.has(effect) {
+          found.push(Pairing { item: item.id, format: offer.format, effect, rank: (i, j, k) })
+        }
+      }
+    }
+  }
+
+  found
+}
+
+// What the target would be given, which is nothing if it's unwilling.
+fn model_deal(target: Target, items: [Item], wanted: Effect?) -> List<Pairing> {
+  deals = Effect.all
+    .filter(effect => effect == (wanted else effect))
+    .map(
+      effect => items.filter_map(
+        item => copy pairings(target, item).first_where(p => p.effect == effect)
+      )
+    )
+    .filter(deal => deal.size >= if target.needs_all { items.size } else { 1 })
+  deals.min_by(deal => (-deal.size, deal.map(pairing => pairing.rank).sorted())) else []
+}
+
+fn model_fetches(path: [Target], items: [Item], wanted: Effect?) -> List<Text> {
+  winner = path.last_where(target => model_deal(target, items, wanted).size > 0) else return []
+  model_deal(winner, items, wanted).map(p => "{p.effect} {p.item} to {winner.id} as {p.format}")
+}
+
+type PaneCount = Int where 1 <= it <= 8
+type ItemCount = Int where 1 <= it <= 3
+type Column = Int where 0 <= it <= 5
+
+test "a drag enters, shows and fetches what the model does" (
+  pane_count: PaneCount,
+  item_count: ItemCount,
+  moves: List<(Column, Effect?)>,
+) {
+  panes = some_panes(pane_count)
+  items = some_items(item_count)
+  var session = dragging(items), entered = List<Text>(), expected = List<Text>()
+  for (x, wanted) in moves {
+    keys = Keys { control: wanted == :copy, shift: wanted == :move, alt: wanted == :link }
+    for notice in session.update(
+      scene_of(panes),
+      Point { x: F64(x), y: 0.0 },
+      keys,
+      Clock.monotonic(),
+    ) {
+      if notice is :entered(id) { entered.push(id) }
+      if notice is :left(id) { expect entered.pop() == id }
+    }
+
+    path = model_path(panes, items, x)
+    expect entered == path.map(target => target.id)
+    expected = model_fetches(path, items, wanted)
+  }
+
+  shown = session.feedback()
+  requests =
+    session.drop().filter_map(notice => if notice is :fetch(request) { request } else { none })
+  expect requests.map(r => "{r.effect} {r.item} to {r.target} as {r.format}") == expected
+  expect shown.highlight == requests.first()?.target
+  expect shown.badge == match requests.first() {
+    some(first) => :allowed(first.effect, requests.size, items.size)
+    none => :refused
+  }
+}
