@@ -1,0 +1,48 @@
+// Times each stage of moving 100,000 files in a scene of 100,000 folders.
+
+import dragdrop { Item, Keys, Payload, Point, Rect, Scene, Session, Target, Terms }
+
+const count = 100_000
+const files: List<Terms> = [Terms { format: "text/uri-list", effects: [:move, :copy, :link] }]
+
+fn lap(edit since: MonotonicTime, stage: Str, calls: Int = 1) {
+  now = Clock.monotonic()
+  Console.print("{stage}: {(now - since) / calls}")
+  since = now
+}
+
+fn main() {
+  var since = Clock.monotonic(), scene = Scene.new(), session = Session.new()
+  scene.add(Target { id: "list" }, Rect { x: 0.0, y: 0.0, width: 100.0, height: F64(count) })
+  for row in 0..count {
+    bounds = Rect { x: 0.0, y: F64(row), width: 100.0, height: 1.0 }
+    scene.add(Target { id: "folder {row}", accepts: files }, bounds, inside: "list")
+  }
+
+  lap(edit since, "build the scene")
+
+  items = List.filled_by(count, number => Item { id: "file {number}", offers: files })
+  _ = session.start(Payload { source: "disk", items })
+  lap(edit since, "pick up")
+
+  for row in 0..100 {
+    _ = session.update(scene, Point { x: 0.0, y: F64(row) }, Keys {}, since)
+  }
+
+  lap(edit since, "move to another target", calls: 100)
+
+  for x in 0..100 {
+    _ = session.update(scene, Point { x: F64(x), y: 99.0 }, Keys {}, since)
+  }
+
+  lap(edit since, "move within a target", calls: 100)
+
+  var removed = 0
+  for notice in session.drop() {
+    if notice is :fetch(request) {
+      removed += session.confirm(request).count(reply => reply is :remove(_, _))
+    }
+  }
+
+  lap(edit since, "drop, confirm and remove {removed}")
+}
