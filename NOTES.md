@@ -7,6 +7,9 @@
   is unwilling, so one around it may win. The user never gets an effect other than the one asked for.
 - **Does a receipt count once its request was declined or abandoned?** Here it doesn't. The source
   keeps its original, so at worst there are two of the item.
+- **What does a move onto the item's own container mean?** Here it's a move like any other, since
+  cards are reordered that way and the package can't tell where an item lives. A target that makes
+  no new copy has to decline, or the only one would be removed.
 
 ## Rules that must always hold
 1. My drop goes to the innermost target under the pointer that is willing to take it.
@@ -17,3 +20,17 @@
 5. Letting go does what the badge and the highlight showed.
 6. A folder that I drag never lands in itself, or in anything inside it.
 7. A container opens only after I have paused over it.
+
+## Other rules
+- Every target under the pointer is told that the drag entered, even one that's unwilling.
+- Targets are entered from the outside in, and left from the inside out.
+- A target that's taken out of the scene is still told that the drag left.
+- A drop uses the latest update, and doesn't look at the keys or the scene again.
+- Over a folder that's being dragged, the whole payload goes to the targets around that folder.
+- A target's bounds include its left and top edges, and not its right and bottom ones.
+- A scene refuses a repeated id, or a parent that hasn't been added yet.
+- A container opens even if it refuses the payload, and only once until the drag leaves it. Closing
+  it again is up to the program.
+- If a target names a format's parameters, the source has to spell them the same way, apart from case.
+- On a PC, Control and Shift each override Alt.
+- An item that's still being copied or linked can be picked up again.
