@@ -61,7 +61,6 @@ pub fn Scene.targets_at(self, point: Point) -> List<Target> {
 
   var path = List<Target>(), next = @front_most(@roots, point)
   while next is some(position) {
-    invariant if next is some(at) { at < @nodes.size }
     decreases @nodes.size - (next else @nodes.size)
 
     node = @nodes[position]
