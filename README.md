@@ -96,11 +96,12 @@ takes about 0.5 ms, or 8 ms when it reaches another target.
 - A drag never enters, opens or drops on an item's `own_targets`, or a target found inside them.
 - A container is told to open only while the drag is over it, and once its pause has lasted for the
   whole delay.
-- Nothing panics, short of 2^63 drops or running out of memory.
+- None of the package's own indexes or sums can panic, short of 2^63 drops.
 
 **Only tested:** finding the targets under the pointer, which format names match, what the keys
-mean, which of several allowed effects and formats is preferred, the badge, the order of notices,
-the `finished` notice, when a pause begins and ends, and that a container does open. The choice of
-target, effect and format is also compared with a slow model, on generated scenes.
+mean, which of several allowed effects and formats is preferred, that a drop makes only one request
+for each item, the badge, the order of notices, the `finished` notice, when a pause begins and ends,
+and that a container does open. The choice of target, effect and format is also compared with a slow
+model, on generated scenes.
 
 **Checked at run time:** the delay and the drift in `Options` can't be negative.

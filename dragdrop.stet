@@ -57,6 +57,7 @@ pub data Feedback {
 
 // Follows one pointer's drags, one after another. Keep it for as long as the program runs.
 pub type Session { options: Options, drag: Drag? = none, transfers: Transfers = Transfers.new() }
+  claim if @drag is some(drag) { drag.opener.delay == @options.open_delay }
 
 pub fn Session.new(options: Options = Options {}) -> Session { Session { options } }
 
@@ -65,6 +66,10 @@ pub fn Session.new(options: Options = Options {}) -> Session { Session { options
 pub fn Session.start(edit self, take payload: Payload) -> List<Notice> fails StartError {
   claim if succeeds { tells_targets(result, old self, self) } else { identical(self, old self) }
   claim identical(@transfers, old @transfers) and if succeeds { only_hovers(result) }
+  claim if succeeds {
+    @drag is some(drag) and drag.payload == old payload and drag.path.is_empty()
+  }
+
   claim succeeds
     == (has_distinct_ids(old payload.items) and not (old self).is_moving_any(old payload))
 
@@ -160,6 +165,7 @@ pub fn Session.drop(edit self) -> List<Notice> {
 //
 // If an item was dropped where it already lives, decline it, or its only copy would be removed.
 pub fn Session.confirm(edit self, request: Request) -> List<Notice> {
+  claim identical(@drag, old @drag)
   claim if (old self).awaits(request) and request.effect == :move {
     removes_just(result, request)
   } else {
@@ -175,6 +181,7 @@ pub fn Session.confirm(edit self, request: Request) -> List<Notice> {
 
 // Says that a request's item couldn't be fetched or stored, so the source keeps it.
 pub fn Session.decline(edit self, request: Request) -> List<Notice> {
+  claim identical(@drag, old @drag)
   claim only_finishes(result)
   claim every other: Request {
     @awaits(other) == ((old self).awaits(other) and other != request)
@@ -185,6 +192,7 @@ pub fn Session.decline(edit self, request: Request) -> List<Notice> {
 
 // Declines all of a transfer's unanswered requests, as when the user stops it or it takes too long.
 pub fn Session.abandon(edit self, transfer: Int) -> List<Notice> {
+  claim identical(@drag, old @drag)
   claim only_finishes(result)
   claim every request: Request {
     @awaits(request) == ((old self).awaits(request) and request.transfer != transfer)
