@@ -23,6 +23,22 @@ test "a target includes its near edges and not its far ones" {
   expect scene.ids_at(100.0, 0.0) == "" and scene.ids_at(0.0, 10.0) == ""
 }
 
+test "each edge of a target is where its bounds say" {
+  var scene = Scene.new()
+  scene.add(Target { id: "card" }, Rect { x: -10.0, y: 30.0, width: 5.0, height: 20.0 })
+  expect scene.ids_at(each(-10.0, -5.5), each(30.0, 49.5)) == "card"
+  expect scene.ids_at(each(-10.5, -5.0, 0.0), 40.0) == ""
+  expect scene.ids_at(-7.0, each(0.0, 29.5, 50.0)) == ""
+}
+
+test "a target with no area can't be hit" {
+  var scene = Scene.new()
+  extent = each(0.0, -5.0, 0.0 / 0.0)
+  scene.add(Target { id: "thin" }, Rect { x: 0.0, y: -9.0, width: extent, height: 18.0 })
+  scene.add(Target { id: "flat" }, Rect { x: -9.0, y: 0.0, width: 18.0, height: extent })
+  expect scene.ids_at(each(0.0, -1.0), each(0.0, -1.0)) == ""
+}
+
 test "the part of a row that's scrolled out of its list can't be hit" {
   expect window_with_list().ids_at(55.0) == "window"
 }
