@@ -11,7 +11,7 @@ must only panic explicitly
 import ./src/drag { Drag, is_reachable_part }
 import ./src/keys
 import ./src/notice { entries, exits }
-import ./src/opener { Opener }
+import ./src/opener { Opener, Pause }
 import ./src/payload { check_ids, has_distinct_ids }
 import ./src/scene
 import ./src/target
@@ -57,7 +57,9 @@ pub data Feedback {
 
 // Follows one pointer's drags, one after another. Keep it for as long as the program runs.
 pub type Session { options: Options, drag: Drag? = none, transfers: Transfers = Transfers.new() }
-  claim if @drag is some(drag) { drag.opener.delay == @options.open_delay }
+  claim if @drag is some(drag) {
+    drag.opener.delay == @options.open_delay and identical(drag.opener.drift, @options.pause_drift)
+  }
 
 pub fn Session.new(options: Options = Options {}) -> Session { Session { options } }
 
@@ -67,7 +69,10 @@ pub fn Session.start(edit self, take payload: Payload) -> List<Notice> fails Sta
   claim if succeeds { tells_targets(result, old self, self) } else { identical(self, old self) }
   claim identical(@transfers, old @transfers) and if succeeds { only_hovers(result) }
   claim if succeeds {
-    @drag is some(drag) and drag.payload == old payload and drag.path.is_empty()
+    @drag is some(drag)
+      and drag.payload == old payload
+      and drag.path.is_empty()
+      and drag.opener.is_fresh()
   }
 
   claim succeeds
@@ -108,6 +113,12 @@ pub fn Session.update(
       and drag.wanted == keys.wanted_effect(@options.convention)
   }
 
+  claim if old @drag is some(before) and @drag is some(drag) {
+    drag.opener.follows(before.opener, drag.path, pointer, now) and every id: Text {
+      result.has(:open(id)) == (before.opener.due(drag.path, pointer, now) == id)
+    }
+  }
+
   edit drag = @drag else return []
   var notices = drag.move_over(scene.targets_at(pointer), keys.wanted_effect(@options.convention))
   if drag.opener.update(drag.path, pointer, now) is some(id) { notices.push(:open(id)) }
@@ -116,6 +127,13 @@ pub fn Session.update(
 
 // When to call `update` if nothing else happens first, so that a container opens on time.
 pub fn Session.wake_at(self) -> MonotonicTime? {
+  claim (result is none) == (@pause() is none)
+
+  // It's the first time at which the pause is long enough, unless the clock ends before that.
+  claim if result is some(time) and @pause() is some(pause) {
+    time - pause.since == min(@options.open_delay, MonotonicTime.distant_future() - pause.since)
+  }
+
   pause = try @drag?.opener.pause
   pause.since + @options.open_delay
 }
@@ -206,6 +224,8 @@ pub fn Session.abandon(edit self, transfer: Int) -> List<Notice> {
 pub spec fn Session.is_over(self, target: Text) -> Bool {
   @drag is some(drag) and drag.hover.entered.has(target)
 }
+
+internal spec fn Session.pause(self) -> Pause? { @drag?.opener.pause }
 
 spec fn Session.has_paused_over(self, container: Text, now: MonotonicTime) -> Bool {
   @drag is some(drag) and drag.opener.has_waited(container, now)

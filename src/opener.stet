@@ -10,7 +10,7 @@ pub data Pause { container: Text, anchor: Point, since: MonotonicTime }
 
 pub type Opener {
   pub readonly delay: Delay,
-  drift: Distance,
+  pub readonly drift: Distance,
   pub readonly pause: Pause? = none,
   // The containers that were told to open, and that the drag hasn't left since.
   opened: List<Text> = [],
@@ -20,6 +20,8 @@ pub fn Opener.new(delay: Delay, drift: Distance) -> Opener { Opener { delay, dri
 
 // Returns the container to open now, if any. `path` runs from the outermost target inward.
 pub fn Opener.update(edit self, path: [Target], pointer: Point, now: MonotonicTime) -> Text? {
+  claim @follows(old self, path, pointer, now)
+  claim result == (old self).due(path, pointer, now)
   claim if result is some(id) {
     (any target in path { target.id == id and target.opens }) and (old self).has_waited(id, now)
   }
@@ -46,7 +48,54 @@ pub fn Opener.update(edit self, path: [Target], pointer: Point, now: MonotonicTi
   container.id
 }
 
-fn is_near(a: Point, b: Point, limit: Distance) -> Bool { (a.x - b.x).hypot(a.y - b.y) <= limit }
+fn is_near(a: Point, b: Point, limit: Distance) -> Bool {
+  claim result == (distance(a, b) <= limit)
+
+  (a.x - b.x).hypot(a.y - b.y) <= limit
+}
+
+// The claims above are written in terms of these definitions.
+
+pub spec fn distance(from: Point, to: Point) -> F64 {
+  across = from.x - to.x
+  down = from.y - to.y
+  across.hypot(down)
+}
+
+// The pause that an update is part of. It's over the innermost container, unless that has opened.
+spec fn Opener.pause_at(self, path: [Target], pointer: Point, now: MonotonicTime) -> Pause? {
+  container = try path.last_where(target => target.opens)?.id
+  if @opened.has(container) { return none }
+
+  has_stayed = @pause is some(pause)
+    and pause.container == container
+    and distance(pause.anchor, pointer) <= @drift
+  if has_stayed { @pause } else { Pause { container, anchor: pointer, since: now } }
+}
+
+// That pause's container, if the pause has lasted for the whole delay.
+pub spec fn Opener.due(self, path: [Target], pointer: Point, now: MonotonicTime) -> Text? {
+  pause = try @pause_at(path, pointer, now)
+  if now - pause.since >= @delay { pause.container } else { none }
+}
+
+// A pause is kept until it's due, and then its container is remembered until the drag leaves it.
+pub spec fn Opener.follows(
+  self,
+  before: Opener,
+  path: [Target],
+  pointer: Point,
+  now: MonotonicTime,
+) -> Bool {
+  due = before.due(path, pointer, now)
+  identical(@pause, if due is none { before.pause_at(path, pointer, now) } else { none })
+    and every id: Text {
+      @opened.has(id)
+        == (due == id or (before.opened.has(id) and any target in path { target.id == id }))
+    }
+}
+
+pub spec fn Opener.is_fresh(self) -> Bool { @pause is none and @opened.is_empty() }
 
 pub spec fn Opener.has_waited(self, container: Text, now: MonotonicTime) -> Bool {
   @delay == 0ms

@@ -1,4 +1,4 @@
-import dragdrop { Feedback, Item, Keys, Notice, Options, Session }
+import dragdrop { Feedback, Item, Keys, Notice, Options, Point, Rect, Scene, Session, Target }
 import tasks
 import ./desktop { dragging, file, from_disk, on_bin, on_photos, on_trips, on_window, point_at }
 
@@ -73,4 +73,63 @@ test "the delay and the drift can be set" {
   _ = session.start(from_disk([file("a")]))
   for x in [10.0, 18.0] { expect later(edit session, 1s, x) == [] }
   expect later(edit session, 1s, 18.0) == [:open("photos")]
+}
+
+// Points at a container that stretches far from the origin in every direction.
+fn point_on_shelf(edit session: Session, x: Int, y: Int, now: MonotonicTime) -> List<Notice> {
+  var scene = Scene.new()
+  bounds = Rect { x: -100.0, y: -100.0, width: 200.0, height: 200.0 }
+  scene.add(Target { id: "shelf", opens: true }, bounds)
+  session.update(scene, Point { x: F64(x), y: F64(y) }, Keys {}, now)
+}
+
+fn dragging_with(options: Options) -> Session {
+  var session = Session.new(options)
+  _ = session.start(from_disk([file("a")]))
+  session
+}
+
+test "sliding down a tall container isn't a pause" {
+  var session = dragging([file("a")])
+  began = Clock.monotonic()
+  _ = point_on_shelf(edit session, 0, 0, began)
+  for step in 1..10 {
+    expect point_on_shelf(edit session, 0, step * 5, began + 1s * step) == []
+  }
+}
+
+test "the pointer may drift anywhere in a circle, and no farther" {
+  began = Clock.monotonic()
+  for across in -6..=6 {
+    for down in -6..=6 {
+      var session = dragging_with(Options { pause_drift: 5.0 })
+      _ = point_on_shelf(edit session, 20, -30, began)
+      notices = point_on_shelf(edit session, 20 + across, -30 + down, began + 1s)
+      expect notices.has(:open("shelf")) == (across * across + down * down <= 25)
+    }
+  }
+}
+
+test "waking when the session says opens the container, whatever the delay" {
+  open_delay = each(1us, 100ms, 2s, 24h)
+  var session = dragging_with(Options { open_delay, pause_drift: each(0.0, 4.0) })
+  began = Clock.monotonic()
+  _ = point_on_shelf(edit session, 1, 2, began)
+  expect point_on_shelf(edit session, 1, 2, began + open_delay - 1us) == []
+  expect session.wake_at() == began + open_delay
+  expect point_on_shelf(edit session, 1, 2, began + open_delay) == [:open("shelf")]
+}
+
+test "with no delay, a container opens as soon as it's entered" {
+  var session = dragging_with(Options { open_delay: 0ms })
+  expect point_on_shelf(edit session, 0, 0, Clock.monotonic())
+    == [:entered("shelf"), :open("shelf")]
+  expect session.wake_at() is none
+}
+
+test "a delay that outlasts the clock opens nothing" {
+  var session = dragging_with(Options { open_delay: Duration.from_ms(Int.max_value()) })
+  _ = point_on_shelf(edit session, 0, 0, Clock.monotonic())
+  expect session.wake_at() == MonotonicTime.distant_future()
+  expect point_on_shelf(edit session, 0, 0, MonotonicTime.distant_future()) == []
 }
