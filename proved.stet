@@ -3,6 +3,7 @@
 
 import ./dragdrop { Keys, Notice, Options, Payload, Point, Request, Scene, Session }
 import ./src/notice { entries, exits }
+import ./src/opener { distance }
 
 pub type Call =
   | start(Payload)
@@ -49,6 +50,66 @@ pub fn only_a_first_receipt_removes(options: Options, calls: [Call], request: Re
 
   is_removed = session.confirm(request).has(:remove(request.source, request.item))
   is_removed == (request.effect == :move and was_asked and not was_settled)
+}
+
+pub data Movement { scene: Scene, pointer: Point, keys: Keys, now: MonotonicTime }
+
+// Returns what a drag's last movement tells the targets. It only opens a container if the pointer
+// has stayed by one spot on it for the whole delay, and nothing before this drag counts toward
+// that.
+pub fn only_a_pause_opens(
+  options: Options,
+  earlier: [Call],
+  payload: Payload,
+  movements: [Movement],
+) -> List<Notice> {
+  claim every container: Text {
+    if result.has(:open(container)) {
+      any from in 0..movements.size {
+        stays(movements[from..], container, options.pause_drift)
+          and movements[movements.size - 1].now - movements[from].now >= options.open_delay
+      }
+    }
+  }
+
+  var session = Session.new(options), told = List<Notice>()
+  for call in earlier { _ = make(edit session, call) }
+  _ = session.start(payload) catch _ { return [] }
+
+  spec var first = 0  // The movement at which the latest pause began.
+  for at, each in movements {
+    invariant if session.pause() is some(pause) {
+      0 <= first < at
+        and identical(pause.anchor, movements[first].pointer)
+        and pause.since == movements[first].now
+        and stays(movements[first..at], pause.container, options.pause_drift)
+    }
+
+    invariant every container: Text {
+      if told.has(:open(container)) {
+        0 <= first < at
+          and stays(movements[first..at], container, options.pause_drift)
+          and movements[at - 1].now - movements[first].now >= options.open_delay
+      }
+    }
+
+    spec before = session.pause()
+    told = session.update(each.scene, each.pointer, each.keys, each.now)
+    spec goes_on = before is some(pause)
+      and distance(pause.anchor, each.pointer) <= options.pause_drift
+      and (session.pause()?.container == pause.container or told.has(:open(pause.container)))
+    spec first = if goes_on { first } else { at }
+  }
+
+  told
+}
+
+// Every movement is over the container, and near the first.
+spec fn stays(movements: [Movement], container: Text, drift: F64) -> Bool {
+  every at, each in movements {
+    each.scene.targets_at(each.pointer).any(target => target.id == container and target.opens)
+      and (at == 0 or distance(movements[0].pointer, each.pointer) <= drift)
+  }
 }
 
 fn settles(call: Call, request: Request) -> Bool {
