@@ -10,7 +10,7 @@ must only panic explicitly
 
 import ./src/drag { Drag, is_reachable_part }
 import ./src/keys
-import ./src/notice { entries, exits }
+import ./src/notice { entries, exits, fetches }
 import ./src/opener { Opener, Pause }
 import ./src/payload { check_ids, has_distinct_ids }
 import ./src/scene
@@ -59,6 +59,10 @@ pub data Feedback {
 pub type Session { options: Options, drag: Drag? = none, transfers: Transfers = Transfers.new() }
   claim if @drag is some(drag) {
     drag.opener.delay == @options.open_delay and identical(drag.opener.drift, @options.pause_drift)
+  }
+
+  claim if @drag is some(drag) {
+    has_distinct_ids(drag.payload.items) and not @is_moving_any(drag.payload)
   }
 
 pub fn Session.new(options: Options = Options {}) -> Session { Session { options } }
@@ -140,6 +144,10 @@ pub fn Session.wake_at(self) -> MonotonicTime? {
 
 // What to draw, as of the latest call.
 pub fn Session.feedback(self) -> Feedback {
+  claim (result.badge == :hidden) == (@drag is none)
+  claim if result.badge is :allowed(_, _, offered) { offered == @drag?.payload.items.size }
+  claim result.opening == @pause()?.container
+
   drag = @drag else return Feedback { badge: :hidden }
   opening = drag.opener.pause?.container
   plan = drag.plan else return Feedback { badge: :refused, opening }
@@ -173,9 +181,20 @@ pub fn Session.drop(edit self) -> List<Notice> {
 
   claim every notice in result { notice is :left(_) | :dropped(_) | :fetch(_) }
 
+  // No item is fetched twice.
+  claim every i in 0..fetches(result).size {
+    every j in 0..i { fetches(result)[i].item != fetches(result)[j].item }
+  }
+
+  claim does_as_shown(fetches(result), (old self).feedback())
+
   drag = @drag.take() else return []
   plan = drag.plan else return drag.hover.end(winner: none)
-  drag.hover.end(winner: plan.target) + @transfers.begin(drag.payload, plan)
+  departures = drag.hover.end(winner: plan.target)
+  requests = @transfers.begin(drag.payload, plan)
+  prove fetches(departures).is_empty()
+  prove fetches(departures + requests) == fetches(requests)
+  departures + requests
 }
 
 // Says that the target has safely stored a request's item. If it was moved, the source is now told
@@ -250,6 +269,14 @@ spec fn Session.has_planned(self, request: Request) -> Bool {
     and request.target == plan.target
     and request.effect == plan.effect
     and any each in plan.deliveries { each.item == request.item and each.format == request.format }
+}
+
+spec fn does_as_shown(requests: [Request], shown: Feedback) -> Bool {
+  :allowed(effect, taken, _) =
+    shown.badge else return requests.is_empty() and shown.highlight is none
+  0 < taken and taken == requests.size and every request in requests {
+    request.effect == effect and request.target == shown.highlight
+  }
 }
 
 spec fn only_hovers(notices: [Notice]) -> Bool {

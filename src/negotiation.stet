@@ -1,6 +1,6 @@
 // Works out what a drop would do: its target, its effect, and a format for each item.
 
-import ./payload { Item }
+import ./payload { Item, has_distinct_ids }
 import ./target { Target }
 import ./terms { Effect, Terms, covers }
 
@@ -71,6 +71,7 @@ fn count_taken(target: Target, items: [Item], effect: Effect) -> Int {
 
 fn deliveries(target: Target, items: [Item], effect: Effect) -> List<Delivery> {
   claim delivers(result, target, items, effect)
+  claim if has_distinct_ids(items) { has_no_repeats(result) }
 
   items.filter_map(item => Delivery {
     item: item.id,
@@ -112,6 +113,13 @@ pub spec fn is_agreed(plan: Plan, target: Target, items: [Item], wanted: Effect?
   plan.target == target.id
     and is_possible(target, items, wanted, plan.effect)
     and delivers(plan.deliveries, target, items, plan.effect)
+    and if has_distinct_ids(items) { has_no_repeats(plan.deliveries) }
+}
+
+pub spec fn has_no_repeats(list: [Delivery]) -> Bool {
+  every i in 0..list.size {
+    every j in 0..i { list[i].item != list[j].item }
+  }
 }
 
 spec fn is_possible(target: Target, items: [Item], wanted: Effect?, effect: Effect) -> Bool {

@@ -41,3 +41,8 @@ pub spec fn entries(notices: [Notice], target: Text) -> Int {
 pub spec fn exits(notices: [Notice], target: Text) -> Int {
   notices.count(notice => notice is :left(id) | :dropped(id) and id == target)
 }
+
+// The requests among these notices, in order.
+pub spec fn fetches(notices: [Notice]) -> [Request] {
+  notices.filter_map(notice => if notice is :fetch(request) { request } else { none })
+}

@@ -1,12 +1,17 @@
 // The drops whose data is still on its way, and the removals that wait for it.
 
-import ./negotiation { Plan }
-import ./notice { Notice, Outcome, Request }
+import ./negotiation { Plan, has_no_repeats }
+import ./notice { Notice, Outcome, Request, fetches }
 import ./payload { Payload }
 
 // A number is never reused, so a late answer to one drop can't be taken for an answer to the next.
 pub type Transfers { open: Map<Int, Transfer> = Map(), pub readonly next_number: Int = 1 }
   claim every number, _ in @open { number < @next_number }
+
+  // No item is on its way to two places, so two receipts can't both remove it.
+  claim every one: Request, other: Request {
+    if @awaits(one) and @awaits(other) and move_same_item(one, other) { one == other }
+  }
 
 type Transfer {
   source: Text,
@@ -30,6 +35,13 @@ spec fn Transfer.is_moving(self, source: Str, item: Text) -> Bool {
   any request in @awaited {
     request.effect == :move and request.source == source and request.item == item
   }
+}
+
+spec fn move_same_item(one: Request, other: Request) -> Bool {
+  one.effect == :move
+    and other.effect == :move
+    and one.source == other.source
+    and one.item == other.item
 }
 
 // The items of a source whose moves haven't been answered yet.
@@ -59,9 +71,13 @@ fn Transfer.moving_from(self, source: Str) -> List<Text> {
 
 // Returns a fetch for each of the plan's deliveries.
 pub fn Transfers.begin(edit self, payload: Payload, plan: Plan) -> List<Notice> {
+  proved require has_no_repeats(plan.deliveries)
+  proved require every each in plan.deliveries { not @is_moving(payload.source, each.item) }
+
   spec expected = requests_for(old @next_number, payload.source, plan)
 
   claim every notice in result { notice is :fetch(_) }
+  claim fetches(result) == expected
   claim every request: Request { result.has(:fetch(request)) == expected.has(request) }
   claim every request: Request {
     @awaits(request) == ((old self).awaits(request) or expected.has(request))
