@@ -31,6 +31,7 @@ pub fn negotiate(items: [Item], path: [Target], wanted: Effect?) -> Plan? {
 fn choose_effect(target: Target, items: [Item], wanted: Effect?) -> Effect? {
   claim (result is not none) == is_willing(target, items, wanted)
   claim if result is some(effect) { is_possible(target, items, wanted, effect) }
+  claim if result is some(effect) and wanted is none { is_best_effect(target, items, effect) }
 
   // Leaving fewer items behind comes first, and the target's preference settles a tie.
   candidates = shared_effects(target, items).filter(effect => wanted is none or wanted == effect)
@@ -44,11 +45,15 @@ fn shared_effects(target: Target, items: [Item]) -> List<Effect> {
     result.has(effect) == any item in items { can_take(target, item, effect) }
   }
 
+  claim result == target.accepts.flat_map(terms => shared_in(terms, items))
+
   var effects = List<Effect>()
   for at, terms in target.accepts {
     invariant every effect: Effect {
       effects.has(effect) == any seen in target.accepts[..at] { is_shared(seen, items, effect) }
     }
+
+    invariant effects == target.accepts[..at].flat_map(seen => shared_in(seen, items))
 
     // An effect that's preferred for files has no say in a drop of text.
     effects += terms.effects.filter(effect => is_offered(items, terms.format, effect))
@@ -64,6 +69,7 @@ fn is_offered(items: [Item], pattern: Str, effect: Effect) -> Bool {
 }
 
 fn count_taken(target: Target, items: [Item], effect: Effect) -> Int {
+  claim result == taken_with(target, items, effect)
   claim (result == items.size) == every item in items { can_take(target, item, effect) }
 
   items.count(item => choose_format(target, item, effect) is not none)
@@ -83,6 +89,7 @@ fn deliveries(target: Target, items: [Item], effect: Effect) -> List<Delivery> {
 fn choose_format(target: Target, item: Item, effect: Effect) -> Str? {
   claim (result is not none) == can_take(target, item, effect)
   claim if result is some(format) { both_allow(target, item, format, effect) }
+  claim result == best_format(target, item, effect)
 
   for terms in target.accepts {
     if terms.effects.has(effect) and offered_format(item, terms.format, effect) is some(format) {
@@ -94,6 +101,8 @@ fn choose_format(target: Target, item: Item, effect: Effect) -> Str? {
 }
 
 fn offered_format(item: Item, pattern: Str, effect: Effect) -> Str? {
+  claim result == first_offer(item, pattern, effect)
+
   for offer in item.offers {
     if offer.effects.has(effect) and covers(pattern, offer.format) { return offer.format }
   }
@@ -112,6 +121,7 @@ pub spec fn is_willing(target: Target, items: [Item], wanted: Effect?) -> Bool {
 pub spec fn is_agreed(plan: Plan, target: Target, items: [Item], wanted: Effect?) -> Bool {
   plan.target == target.id
     and is_possible(target, items, wanted, plan.effect)
+    and (wanted is not none or is_best_effect(target, items, plan.effect))
     and delivers(plan.deliveries, target, items, plan.effect)
     and if has_distinct_ids(items) { has_no_repeats(plan.deliveries) }
 }
@@ -132,7 +142,9 @@ spec fn is_possible(target: Target, items: [Item], wanted: Effect?, effect: Effe
 spec fn delivers(list: [Delivery], target: Target, items: [Item], effect: Effect) -> Bool {
   (every delivery in list {
     any item in items {
-      item.id == delivery.item and both_allow(target, item, delivery.format, effect)
+      item.id == delivery.item
+        and both_allow(target, item, delivery.format, effect)
+        and delivery.format == best_format(target, item, effect)
     }
   })
     and every item in items {
@@ -140,6 +152,36 @@ spec fn delivers(list: [Delivery], target: Target, items: [Item], effect: Effect
         any delivery in list { delivery.item == item.id }
       }
     }
+}
+
+// No effect takes more items, and any that the target lists earlier for these items takes fewer.
+spec fn is_best_effect(target: Target, items: [Item], effect: Effect) -> Bool {
+  taken = taken_with(target, items, effect)
+  listed = target.accepts.flat_map(terms => shared_in(terms, items))
+  (every other: Effect { taken_with(target, items, other) <= taken })
+    and listed.first_where(other => taken_with(target, items, other) == taken) == effect
+}
+
+spec fn taken_with(target: Target, items: [Item], effect: Effect) -> Int {
+  items.count(item => can_take(target, item, effect))
+}
+
+spec fn shared_in(terms: Terms, items: [Item]) -> [Effect] {
+  terms.effects.filter(effect => any item in items { offers(item, terms.format, effect) })
+}
+
+// The source's first offer that meets the first of the target's terms that any offer meets.
+spec fn best_format(target: Target, item: Item, effect: Effect) -> Text? {
+  terms = try target.accepts.first_where(
+    each => each.effects.has(effect) and offers(item, each.format, effect)
+  )
+  first_offer(item, terms.format, effect)
+}
+
+spec fn first_offer(item: Item, pattern: Str, effect: Effect) -> Text? {
+  item.offers.first_where(
+    offer => offer.effects.has(effect) and covers(pattern, offer.format)
+  )?.format
 }
 
 spec fn can_take(target: Target, item: Item, effect: Effect) -> Bool {
