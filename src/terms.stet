@@ -9,6 +9,8 @@ pub data Terms { format: Text, effects: List<Effect> }
 // Whether a target's pattern covers a format that a source offers. Case is ignored, "image/*" and
 // "*/*" are wildcards, and a pattern with no parameters covers a format with any.
 pub fn covers(pattern: Str, format: Str) -> Bool {
+  claim result == (pattern == "*/*" or is_same(pattern, format) or is_named(format, pattern))
+
   if pattern == "*/*" or pattern.equals_no_case_ascii(format) { return true }
 
   essence = format.cut(';').0.trim()
@@ -16,3 +18,12 @@ pub fn covers(pattern: Str, format: Str) -> Bool {
   (kind, subtype) = essence.cut('/')
   subtype is not none and family.equals_no_case_ascii(kind)
 }
+
+// Whether the part of a format before its parameters is the pattern, or is in the pattern's family.
+spec fn is_named(format: [u8], pattern: [u8]) -> Bool {
+  name = format[..format.find(';') else format.size].trim()
+  if not pattern.ends_with("/*") { return is_same(pattern, name) }
+  name.find('/') is some(slash) and is_same(pattern[..pattern.size - 2], name[..slash])
+}
+
+spec fn is_same(a: [u8], b: [u8]) -> Bool { a.equals_no_case_ascii(b) }

@@ -17,3 +17,18 @@ test "parameters matter only if the target names them" {
   expect covers("text/plain;charset=utf-8", "text/plain;charset=UTF-8")
   expect not covers("text/plain;charset=utf-8", each("text/plain", "text/plain;charset=utf-16"))
 }
+
+test "names that only begin or end alike don't match" {
+  names = ["x", "xy", "yx"]
+  kind = each(names)
+  subtype = each(names)
+  format = "{kind}/{subtype}{each("", ";a=x/x", " ; a=1;b=2")}"
+  expect covers("X/x", format) == (kind == "x" and subtype == "x")
+  expect covers("xy/XY", format) == (kind == "xy" and subtype == "xy")
+  expect covers("X/*", format) == (kind == "x")
+  expect not covers(each("", "*", "x", "x/", "x*", "x/x*", "*/x"), format)
+}
+
+test "a slash in a parameter doesn't put a format in a family" {
+  expect not covers(each("card/*", "card;from=a/*"), "card;from=a/b")
+}
