@@ -16,7 +16,7 @@ import ./src/payload { check_ids, has_distinct_ids }
 import ./src/scene
 import ./src/target
 import ./src/terms
-import ./src/transfers { Transfers, only_finishes, removes_just }
+import ./src/transfers { Transfers, only_finishes, removes_just, reports_ends }
 
 pub type Convention = keys.Convention
 pub type Delay = opener.Delay
@@ -203,6 +203,7 @@ pub fn Session.drop(edit self) -> List<Notice> {
 // If an item was dropped where it already lives, decline it, or its only copy would be removed.
 pub fn Session.confirm(edit self, request: Request) -> List<Notice> {
   claim identical(@drag, old @drag)
+  claim reports_ends(result, old @transfers, @transfers)
   claim if (old self).awaits(request) and request.effect == :move {
     removes_just(result, request)
   } else {
@@ -219,6 +220,7 @@ pub fn Session.confirm(edit self, request: Request) -> List<Notice> {
 // Says that a request's item couldn't be fetched or stored, so the source keeps it.
 pub fn Session.decline(edit self, request: Request) -> List<Notice> {
   claim identical(@drag, old @drag)
+  claim reports_ends(result, old @transfers, @transfers)
   claim only_finishes(result)
   claim every other: Request {
     @awaits(other) == ((old self).awaits(other) and other != request)
@@ -230,6 +232,7 @@ pub fn Session.decline(edit self, request: Request) -> List<Notice> {
 // Declines all of a transfer's unanswered requests, as when the user stops it or it takes too long.
 pub fn Session.abandon(edit self, transfer: Int) -> List<Notice> {
   claim identical(@drag, old @drag)
+  claim reports_ends(result, old @transfers, @transfers)
   claim only_finishes(result)
   claim every request: Request {
     @awaits(request) == ((old self).awaits(request) and request.transfer != transfer)

@@ -46,3 +46,8 @@ pub spec fn exits(notices: [Notice], target: Text) -> Int {
 pub spec fn fetches(notices: [Notice]) -> [Request] {
   notices.filter_map(notice => if notice is :fetch(request) { request } else { none })
 }
+
+// How many times they say that a transfer has finished.
+pub spec fn finishes(notices: [Notice], transfer: Int) -> Int {
+  notices.count(notice => notice is :finished(outcome) and outcome.transfer == transfer)
+}

@@ -1,12 +1,16 @@
 // The drops whose data is still on its way, and the removals that wait for it.
 
 import ./negotiation { Plan, has_no_repeats }
-import ./notice { Notice, Outcome, Request, fetches }
+import ./notice { Notice, Outcome, Request, fetches, finishes }
 import ./payload { Payload }
 
 // A number is never reused, so a late answer to one drop can't be taken for an answer to the next.
 pub type Transfers { open: Map<Int, Transfer> = Map(), pub readonly next_number: Int = 1 }
   claim every number, _ in @open { number < @next_number }
+  claim every number, transfer in @open {
+    not transfer.awaited.is_empty()
+      and every request in transfer.awaited { request.transfer == number }
+  }
 
   // No item is on its way to two places, so two receipts can't both remove it.
   claim every one: Request, other: Request {
@@ -71,7 +75,7 @@ fn Transfer.moving_from(self, source: Str) -> List<Text> {
 
 // Returns a fetch for each of the plan's deliveries.
 pub fn Transfers.begin(edit self, payload: Payload, plan: Plan) -> List<Notice> {
-  proved require has_no_repeats(plan.deliveries)
+  proved require not plan.deliveries.is_empty() and has_no_repeats(plan.deliveries)
   proved require every each in plan.deliveries { not @is_moving(payload.source, each.item) }
 
   spec expected = requests_for(old @next_number, payload.source, plan)
@@ -115,6 +119,11 @@ pub fn Transfers.answer(edit self, request: Request, is_received: Bool) -> List<
     @awaits(other) == ((old self).awaits(other) and other != request)
   }
 
+  claim reports_ends(result, old self, self) by {
+    open_means_pending(old self)
+    open_means_pending(self)
+  }
+
   claim @next_number == old @next_number
 
   edit transfer = @open.get(request.transfer) else return []
@@ -126,7 +135,11 @@ pub fn Transfers.answer(edit self, request: Request, is_received: Bool) -> List<
     if request.effect == :move { notices.push(:remove(request.source, request.item)) }
   }
 
-  if transfer.awaited.is_empty() { notices += @finish(request.transfer) }
+  if transfer.awaited.is_empty() {
+    notices.push(:finished(transfer.outcome(request.transfer)))
+    _ = @open.swap_remove(request.transfer)
+  }
+
   notices
 }
 
@@ -137,17 +150,43 @@ pub fn Transfers.finish(edit self, number: Int) -> List<Notice> {
     @awaits(request) == ((old self).awaits(request) and request.transfer != number)
   }
 
+  claim reports_ends(result, old self, self) by {
+    open_means_pending(old self)
+    open_means_pending(self)
+  }
+
   claim @next_number == old @next_number
 
   transfer = @open.swap_remove(number) else return []
-  outcome = Outcome {
-    transfer: number,
-    source: transfer.source,
-    received: transfer.items.filter(item => transfer.received.has(item)),
-    left_behind: transfer.items.filter(item => not transfer.received.has(item)),
-  }
+  [:finished(transfer.outcome(number))]
+}
 
-  [:finished(outcome)]
+fn Transfer.outcome(self, number: Int) -> Outcome {
+  Outcome {
+    transfer: number,
+    source: @source,
+    received: @items.filter(item => @received.has(item)),
+    left_behind: @items.filter(item => not @received.has(item)),
+  }
+}
+
+// A transfer is said to have finished, once, by the call that leaves none of its requests waiting.
+pub spec fn reports_ends(notices: [Notice], before: Transfers, after: Transfers) -> Bool {
+  every number: Int {
+    finishes(notices, number) == Int(before.is_pending(number) and not after.is_pending(number))
+  }
+}
+
+spec fn Transfers.is_pending(self, number: Int) -> Bool {
+  any request: Request { request.transfer == number and @awaits(request) }
+}
+
+proof fn open_means_pending(transfers: Transfers) {
+  claim every number: Int { transfers.is_pending(number) == transfers.open.has(number) }
+
+  prove every number, transfer in transfers.open { transfers.is_pending(number) } by {
+    prove transfers.awaits(transfer.awaited.keys()[0])
+  }
 }
 
 // The first notice removes this request's item, and no other removes anything.
