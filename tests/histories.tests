@@ -1,0 +1,158 @@
+// Makes generated series of calls, with several transfers in flight, and compares every notice and
+// its order with a model that keeps all that has happened.
+
+import dragdrop { Effect, Keys, Notice, Outcome, Payload, Request, Session }
+import ./desktop { file, on_bin, on_label, on_trips, outside, point_at }
+
+type Source = disk | camera
+
+table Selection | items: Str {
+  one           | "a"
+  other         | "b"
+  pair          | "d c"
+  several       | "e a f"
+}
+
+table Spot | x: F64   | path: Str {
+  trips    | on_trips | "window photos trips"
+  bin      | on_bin   | "window bin"
+  label    | on_label | "window label"
+  nowhere  | outside  | ""
+}
+
+// How many requests or transfers to count back from the latest.
+type Age = Int where 0 <= it <= 5
+
+type Step =
+  | drag(Source, Selection, Spot, Effect, is_dropped: Bool)
+  | point(Spot, Effect)
+  | drop
+  | cancel
+  | answer(Age, is_received: Bool)
+  | abandon(Age)
+
+type Model {
+  held: Payload? = none,
+  over: List<Text> = [],
+  effect: Effect = :move,
+  dropped: List<Payload> = [],
+  asked: List<Request> = [],
+  // Whether each request that's settled was received.
+  answers: Map<Request, Bool> = Map(),
+}
+
+fn Model.waiting(self) -> List<Request> { @asked.filter(request => not @answers.has(request)) }
+
+fn Model.is_moving(self, source: Str, item: Str) -> Bool {
+  @waiting().any(each => each.effect == :move and each.source == source and each.item == item)
+}
+
+fn Model.move_over(edit self, path: [Text], winner: Text? = none) -> List<Notice> {
+  before = replace(edit @over, copy path)
+  exits = before.reversed().filter(id => not path.has(id))
+  exits.map(id => if id == winner { Notice.dropped(id) } else { :left(id) })
+    + path.filter(id => not before.has(id)).map(id => Notice.entered(id))
+}
+
+fn Model.drop(edit self) -> List<Notice> {
+  payload = @held.take() else return []
+  winner = copy @over.last_where(id => id != "label" and (id != "bin" or @effect == :move))
+  target = winner else return @move_over([])
+  @dropped.push(payload)
+  requests = payload.items.filter(item => item.id != "f").map(item => Request {
+    transfer: @dropped.size,
+    source: payload.source,
+    item: item.id,
+    target,
+    format: "file",
+    effect: @effect,
+  })
+
+  @asked += requests
+  @move_over([], target) + requests.map(request => Notice.fetch(request))
+}
+
+fn Model.answer(edit self, request: Request, is_received: Bool) -> List<Notice> {
+  if @answers.has(request) { return [] }
+  @answers[request] = is_received
+
+  var notices = List<Notice>()
+  if is_received and request.effect == :move { notices.push(:remove(request.source, request.item)) }
+  if @waiting().all(other => other.transfer != request.transfer) {
+    notices.push(:finished(@outcome(request.transfer)))
+  }
+
+  notices
+}
+
+fn Model.abandon(edit self, transfer: Int) -> List<Notice> {
+  unanswered = @waiting().filter(request => request.transfer == transfer)
+  unanswered.flat_map(request => @answer(request, is_received: false))
+}
+
+fn Model.outcome(self, transfer: Int) -> Outcome {
+  payload = @dropped[transfer - 1]
+  received = @asked
+    .filter(request => request.transfer == transfer and @answers.get(request) == true)
+    .map(request => request.item)
+  left_behind = payload.items.map(item => item.id).filter(id => not received.has(id))
+  Outcome { transfer, source: payload.source, received, left_behind }
+}
+
+// No target can take "f".
+fn payload_of(source: Source, selection: Selection) -> Payload {
+  items = selection.items.words().map(id => if id == "f" { file(id, []) } else { file(id) })
+  Payload { source: source.name, items }
+}
+
+fn start_both(edit session: Session, edit model: Model, payload: Payload) {
+  if payload.items.first_where(item => model.is_moving(payload.source, item.id)) is some(item) {
+    expect session.start(payload) fails :still_moving(item.id)
+    return
+  }
+
+  expect session.start(payload) == model.move_over([])
+  model.held = payload
+}
+
+fn point_both(edit session: Session, edit model: Model, spot: Spot, effect: Effect) {
+  keys = Keys { control: effect == :copy, shift: effect == :move, alt: effect == :link }
+  path = if model.held is none { "" } else { spot.path }
+  expect point_at(edit session, spot.x, keys) == model.move_over(path.words().map(id => "{id}"))
+  model.effect = effect
+}
+
+fn step_both(edit session: Session, edit model: Model, step: Step) {
+  match step {
+    :drag(source, selection, spot, effect, is_dropped) => {
+      start_both(edit session, edit model, payload_of(source, selection))
+      point_both(edit session, edit model, spot, effect)
+      if is_dropped { expect session.drop() == model.drop() }
+    }
+    :point(spot, effect) => point_both(edit session, edit model, spot, effect)
+    :drop => expect session.drop() == model.drop()
+    :cancel => {
+      expect session.cancel() == model.move_over([])
+      model.held = none
+    }
+    :answer(age, is_received) => {
+      request = model.asked.get(model.asked.size - 1 - age) else return
+      notices = if is_received { session.confirm(request) } else { session.decline(request) }
+      expect notices == model.answer(request, is_received)
+    }
+    :abandon(age) => {
+      transfer = model.dropped.size - age
+      expect session.abandon(transfer) == model.abandon(transfer)
+    }
+  }
+}
+
+test "any series of calls gives the model's notices, in the model's order" (steps: List<Step>) {
+  var session = Session.new(), model = Model {}
+  for step in steps { step_both(edit session, edit model, step) }
+
+  // What's left is confirmed backward, since an outcome's order shouldn't depend on the answers'.
+  for request in model.asked.reversed() {
+    expect session.confirm(request) == model.answer(request, is_received: true)
+  }
+}
