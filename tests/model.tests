@@ -1,10 +1,11 @@
 // Compares a session with a slow model that tries every pairing, in small generated worlds.
 
-import dragdrop { Effect, Item, Keys, Point, Scene, Target, Terms }
+import dragdrop { Effect, Item, Keys, Point, Rect, Scene, Target, Terms }
 import sim
-import ./desktop { dragging, span }
+import ./desktop { dragging }
 
-data Pane { target: Target, from: Int, to: Int, lineage: List<Int> }
+// A pane covers whole cells of a grid. Its columns are consecutive, and so are its rows.
+data Pane { target: Target, columns: List<Int>, rows: List<Int>, lineage: List<Int> }
 
 // One way to hand over an item. A lower rank is preferred.
 data Pairing { item: Text, format: Text, effect: Effect, rank: (Int, Int, Int) }
@@ -24,6 +25,11 @@ fn some_terms(formats: [Text]) -> List<Terms> {
   })
 }
 
+fn some_lines() -> List<Int> {
+  first = Sim.below(3)
+  List.filled_by(5 - Sim.below(3) - first, offset => first + offset)
+}
+
 fn some_panes(count: Int) -> List<Pane> {
   var panes = List<Pane>()
   for number in 0..count {
@@ -32,8 +38,8 @@ fn some_panes(count: Int) -> List<Pane> {
     ancestors: List<Int> = panes.get(Sim.below(number + 1))?.lineage else []
     panes.push(Pane {
       target,
-      from: Sim.below(3),
-      to: 5 - Sim.below(3),
+      columns: some_lines(),
+      rows: some_lines(),
       lineage: ancestors + [number],
     })
   }
@@ -53,15 +59,23 @@ fn scene_of(panes: [Pane]) -> Scene {
   var scene = Scene.new()
   for pane in panes {
     parent = pane.lineage.get(pane.lineage.size - 2).map(number => "{number}")
-    scene.add(pane.target, span(F64(pane.from), F64(pane.to)), inside: parent)
+    bounds = Rect {
+      x: F64(pane.columns[0]),
+      y: F64(pane.rows[0]),
+      width: F64(pane.columns.size),
+      height: F64(pane.rows.size),
+    }
+
+    scene.add(pane.target, bounds, inside: parent)
   }
 
   scene
 }
 
 // Panes are painted in the order of their lineages, and the pointer is on the last one painted.
-fn model_path(panes: [Pane], items: [Item], x: Int) -> List<Target> {
-  showing = panes.filter(pane => pane.lineage.all(at => panes[at].from <= x < panes[at].to))
+fn model_path(panes: [Pane], items: [Item], x: Int, y: Int) -> List<Target> {
+  showing =
+    panes.filter(pane => pane.lineage.all(at => panes[at].columns.has(x) and panes[at].rows.has(y)))
   top = showing.max_by(pane => pane.lineage) else return []
   var path = List<Target>()
   for at in top.lineage {
@@ -110,20 +124,25 @@ fn model_fetches(path: [Target], items: [Item], wanted: Effect?) -> List<Text> {
 type PaneCount = Int where 1 <= it <= 8
 type ItemCount = Int where 1 <= it <= 3
 type Column = Int where 0 <= it <= 5
+type Row = Int where 0 <= it <= 5
+
+// Every pane covers this row, so a move that names no other is likely to reach deep into the scene.
+const middle_row: Row = 2
 
 test "a drag enters, shows and fetches what the model does" (
   pane_count: PaneCount,
   item_count: ItemCount,
-  moves: List<(Column, Effect?)>,
+  moves: List<(Column, Row?, Effect?)>,
 ) {
   panes = some_panes(pane_count)
   items = some_items(item_count)
   var session = dragging(items), entered = List<Text>(), expected = List<Text>()
-  for (x, wanted) in moves {
+  for (x, row, wanted) in moves {
+    y = row else middle_row
     keys = Keys { control: wanted == :copy, shift: wanted == :move, alt: wanted == :link }
     for notice in session.update(
       scene_of(panes),
-      Point { x: F64(x), y: 0.0 },
+      Point { x: F64(x), y: F64(y) },
       keys,
       Clock.monotonic(),
     ) {
@@ -131,7 +150,7 @@ test "a drag enters, shows and fetches what the model does" (
       if notice is :left(id) { expect entered.pop() == id }
     }
 
-    path = model_path(panes, items, x)
+    path = model_path(panes, items, x, y)
     expect entered == path.map(target => target.id)
     expected = model_fetches(path, items, wanted)
   }
