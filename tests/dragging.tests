@@ -1,6 +1,7 @@
 import dragdrop { Feedback, Item, Keys, Options, Point, Scene, Session }
 import ./desktop {
-  dragging, file, from_disk, on_bin, on_label, on_photos, on_trips, outside, point_at,
+  dragging, file, folder, from_disk, on_bin, on_label, on_photos, on_trips, on_window, outside,
+  point_at, span,
 }
 
 test "between drags, nothing is shown and nobody is told anything" {
@@ -29,6 +30,14 @@ test "a key can change the winner while the pointer is still" {
 
   expect point_at(edit session, on_bin, Keys { control: true }) == []
   expect session.feedback() == Feedback { badge: :allowed(:copy, 2, 2), highlight: "window" }
+}
+
+test "a target that changes its terms under a still pointer isn't entered again" {
+  var session = dragging([file("a")]), scene = Scene.new()
+  _ = point_at(edit session, on_window)
+  scene.add(folder("window", [:link]), span(0.0, 100.0))
+  expect session.update(scene, Point { x: on_window, y: 5.0 }, Keys {}, Clock.monotonic()) == []
+  expect session.feedback().badge == :allowed(:link, 1, 1)
 }
 
 test "a session reads the keys by its convention" {

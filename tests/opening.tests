@@ -1,4 +1,6 @@
-import dragdrop { Feedback, Item, Keys, Notice, Options, Point, Rect, Scene, Session, Target }
+import dragdrop {
+  Delay, Distance, Feedback, Item, Keys, Notice, Options, Point, Rect, Scene, Session, Target,
+}
 import tasks
 import ./desktop { dragging, file, from_disk, on_bin, on_photos, on_trips, on_window, point_at }
 
@@ -37,6 +39,12 @@ test "a trembling hand or a key doesn't end a pause" {
   expect later(edit session, 300ms, on_photos - 4.0) == [:open("photos")]
 }
 
+test "by default, moving just over 4 units starts the pause again" {
+  var session = paused_at(on_photos)
+  expect later(edit session, 700ms, on_photos + 4.001) == []
+  expect session.wake_at() == Clock.monotonic() + 700ms
+}
+
 test "creeping across a container isn't a pause" {
   var session = paused_at(10.0)
   for x in [13.0, 16.0, 19.0] { expect later(edit session, 400ms, x) == [] }
@@ -73,6 +81,11 @@ test "the delay and the drift can be set" {
   _ = session.start(from_disk([file("a")]))
   for x in [10.0, 18.0] { expect later(edit session, 1s, x) == [] }
   expect later(edit session, 1s, 18.0) == [:open("photos")]
+}
+
+test "the delay and the drift can't be negative" {
+  expect Delay.of(-1us) is none
+  expect Distance.of(each(-0.5, 0.0 / 0.0)) is none
 }
 
 // Points at a container that stretches far from the origin in every direction.
