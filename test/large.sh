@@ -1,0 +1,12 @@
+#!/bin/sh
+# Moves 100,000 items in a scene of 100,000 targets. That takes about a second, so the time limit
+# only stops a stage that has become quadratic.
+set -eu
+
+folder=$(mktemp -d)
+trap 'rm -rf "$folder"' EXIT
+
+stet build bench/main.stet -o "$folder/bench"
+timeout 30 "$folder/bench" > "$folder/report"
+cat "$folder/report"
+grep -q '^drop, confirm and remove 100000:' "$folder/report"
