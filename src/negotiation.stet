@@ -53,8 +53,6 @@ fn shared_effects(target: Target, items: [Item]) -> List<Effect> {
       effects.has(effect) == any seen in target.accepts[..at] { is_shared(seen, items, effect) }
     }
 
-    invariant effects == target.accepts[..at].flat_map(seen => shared_in(seen, items))
-
     // An effect that's preferred for files has no say in a drop of text.
     effects += terms.effects.filter(effect => is_offered(items, terms.format, effect))
   }

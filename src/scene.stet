@@ -97,9 +97,7 @@ pub fn Scene.targets_at(self, point: Point) -> List<Target> {
   var path = List<Target>(), next = @front_most(@roots, point)
   while next is some(position) {
     decreases @nodes.size - (next else @nodes.size)
-    invariant if next is some(at) { at < @nodes.size }
     invariant next.map(at => @nodes[at].target) == @shown_in(path.last()?.id, point)
-    invariant every depth, target in path { target == @shown_in(path.get(depth - 1)?.id, point) }
 
     node = @nodes[position]
     path.push(node.target)

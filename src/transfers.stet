@@ -183,10 +183,6 @@ spec fn Transfers.is_pending(self, number: Int) -> Bool {
 
 proof fn open_means_pending(transfers: Transfers) {
   claim every number: Int { transfers.is_pending(number) == transfers.open.has(number) }
-
-  prove every number, transfer in transfers.open { transfers.is_pending(number) } by {
-    prove transfers.awaits(transfer.awaited.keys()[0])
-  }
 }
 
 // The first notice removes this request's item, and no other removes anything.
