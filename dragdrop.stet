@@ -65,7 +65,13 @@ pub type Session { options: Options, drag: Drag? = none, transfers: Transfers = 
     has_distinct_ids(drag.payload.items) and not @is_moving_any(drag.payload)
   }
 
-pub fn Session.new(options: Options = Options {}) -> Session { Session { options } }
+  claim every pub method { identical(@options, old @options) }
+
+pub fn Session.new(options: Options = Options {}) -> Session {
+  claim identical(result.options, options)
+
+  Session { options }
+}
 
 // Picks up a payload, which is over nothing until `update` is called. A drag that's still going, as
 // when its button's release was lost, is canceled.
