@@ -80,28 +80,47 @@ with any of its contents that are shown elsewhere in the scene.
 | `:pc`, the default | Control | Shift | Control and Shift, or Alt |
 | `:mac` | Option | Command | Option and Command |
 
+On a PC, Alt only counts if neither Control nor Shift is held.
+
 There are no size limits. In bench/main.stet, with 100,000 items over 100,000 targets, an update
 takes about 0.5 ms, or 8 ms when it reaches another target.
 
 ## What's proved
-- Of the targets found under the pointer, the innermost willing one wins. It's asked to fetch every
-  item that it can take with the chosen effect, each in a format that both sides allow with that
-  effect. If the keys are read as asking for an effect, no other is chosen.
-- A drop goes to the highlighted target, and to no other.
+**Choosing**
+- The targets under the pointer are the ones that your calls of `add` describe: at each level, the
+  last one added whose bounds hold the point. `add` refuses only a repeated id or an unknown parent.
+- Of those, the innermost willing one wins. It's asked to fetch every item that it can take with the
+  chosen effect, once each, in a format that both sides allow with that effect.
+- The keys mean what the table says, in every combination. If they ask for an effect, no other is
+  chosen. Effects and formats are preferred, and format names are matched, as described above.
+- A drag never enters, opens or drops on an item's `own_targets`, or a target inside them.
+
+**Dropping**
+- A drop goes to the highlighted target and to no other, with the badge's effect and its number of
+  items. If the badge refuses, nothing is fetched.
 - Only `confirm` tells a source to remove anything. After any series of calls, it does so exactly
   when its request is a move that the session made, and that wasn't already answered or abandoned.
   It removes that one item.
+- A session never has two moves of the same item waiting for an answer.
+- A transfer gets one `finished`, from the call that leaves none of its requests waiting.
 - A target is told once each time a drag enters it, and once each time one leaves or drops. After
   any series of calls that ends in `drop` or `cancel`, those two counts are equal.
-- A drag never enters, opens or drops on an item's `own_targets`, or a target found inside them.
-- A container is told to open only while the drag is over it, and once its pause has lasted for the
-  whole delay.
-- None of the package's own indexes or sums can panic, short of 2^63 drops.
 
-**Only tested:** finding the targets under the pointer, which format names match, what the keys
-mean, which of several allowed effects and formats is preferred, that a drop makes only one request
-for each item, the badge, the order of notices, the `finished` notice, when a pause begins and ends,
-and that a container does open. The choice of target, effect and format is also compared with a slow
-model, on generated scenes.
+**Opening**
+- A container is told to open only if, for the whole delay, every update of this drag has found the
+  pointer over it and within `pause_drift` of where the pause began.
+- The innermost container is told to open by the first update at which its pause is that long, and
+  not again until the drag has left it. `wake_at()` is that time, unless the clock ends first.
+
+None of the package's own indexes or sums can panic, short of 2^63 drops.
+
+**Where the proofs stop.** They cover the notices that one session returns. Your program has to
+deliver them, list an item's `own_targets`, end each drag, and confirm only what it has stored. A far
+edge is `x + width` or `y + height` as floats round it, and a distance is what std's `hypot` returns.
+
+**Only tested:** the order of notices, the source and the two lists in a `finished` notice, which
+error a refusal gives, the default options, and that the drift allowed is a circle. Generated drags
+are compared with two slow models: one of the choice of target, effect and format, and one of every
+notice in a series of calls. test/large.sh runs the benchmark, and fails if it takes 30 seconds.
 
 **Checked at run time:** the delay and the drift in `Options` can't be negative.
