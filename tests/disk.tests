@@ -1,0 +1,127 @@
+// Lets a user drag folders around a slow disk, whose program does just what its notices say. It
+// knows none of the package's rules, and only checks that nothing is lost.
+
+import dragdrop { Item, Keys, Notice, Payload, Point, Rect, Request, Scene, Session, Target }
+import ./desktop { file, folder }
+
+// A copy gets a new id, and keeps its original's `contents`.
+data Folder { id: Text, parent: Text?, contents: Int }
+
+// A parent comes before its children, here and in what was fetched.
+type Drive {
+  folders: List<Folder>,
+  // Each request that's waiting, with its item and all that was inside that when it was fetched.
+  fetched: List<(Request, List<Folder>)> = [],
+  session: Session = Session.new(),
+}
+
+fn subtree(folders: [Folder], top: Str) -> List<Folder> {
+  var found = List<Folder>()
+  for each in folders {
+    if each.id == top or found.any(outer => each.parent == outer.id) { found.push(each) }
+  }
+
+  found
+}
+
+// A tree view, scrolled and folded so that just this folder and those around it are showing.
+fn Drive.scene_showing(self, id: Str) -> Scene {
+  var lineage = List<Folder>(), scene = Scene.new()
+  for each in reverse @folders {
+    if each.id == id or each.id == lineage.last()?.parent { lineage.push(each) }
+  }
+
+  for each in reverse lineage {
+    scene.add(folder(each.id), Rect { x: 0.0, y: 0.0, width: 1.0, height: 1.0 }, each.parent)
+  }
+
+  scene
+}
+
+fn Drive.deliver(edit self, notices: [Notice]) {
+  for notice in notices {
+    match notice {
+      :fetch(request) => @fetched.push((request, subtree(@folders, request.item)))
+      :remove(_, item) => {
+        doomed = subtree(@folders, item)
+        @folders.retain(each => not doomed.has(each))
+      }
+      :finished(outcome) => @fetched.retain(((request, _)) => request.transfer != outcome.transfer)
+      else => {}
+    }
+  }
+}
+
+fn Drive.drag(edit self, ids: [Text], onto: Str, keys: Keys) {
+  items = ids.map(id => Item { ..file(id), own_targets: [id] })
+  _ = @session.start(Payload { source: "disk", items }) catch _ { return }
+  _ = @session.update(@scene_showing(onto), Point { x: 0.0, y: 0.0 }, keys, Clock.monotonic())
+  @deliver(@session.drop())
+}
+
+fn Drive.answer(edit self, at: Int, has_room: Bool) {
+  (request, data) = @fetched.remove(at)
+  if not has_room or not @folders.any(each => each.id == request.target) {
+    @deliver(@session.decline(request))
+    return
+  }
+
+  suffix = " from {request.transfer}/{request.item}"
+  @folders += data.map(each => Folder {
+    id: each.id + suffix,
+    parent: if each.id == request.item {
+      request.target
+    } else {
+      each.parent.map(id => id + suffix)
+    },
+    contents: each.contents,
+  })
+
+  @deliver(@session.confirm(request))
+}
+
+// A position, which wraps around in a shorter list.
+type Pick = Int where 0 <= it <= 7
+
+type Step =
+  | drag(Pick, and_also: Pick?, onto: Pick, is_copy: Bool)
+  | store(Pick)
+  | decline(Pick)
+  | abandon(Pick)
+
+fn Drive.pick(self, pick: Pick) -> Text { @folders[@folders.size - 1 - pick % @folders.size].id }
+
+fn Drive.take_step(edit self, step: Step) {
+  match step {
+    :drag(one, other, onto, is_copy) => {
+      var ids: List<Text> = [@pick(one)]
+      if other is some(pick) { ids.push_unique(@pick(pick)) }
+      @drag(ids, @pick(onto), Keys { control: is_copy })
+    }
+    _ if @fetched.is_empty() => {}
+    :store(pick) => @answer(pick % @fetched.size, has_room: true)
+    :decline(pick) => @answer(pick % @fetched.size, has_room: false)
+    :abandon(pick) => @deliver(@session.abandon(@fetched[pick % @fetched.size].0.transfer))
+  }
+}
+
+const at_first: List<Folder> = [
+  Folder { id: "root", parent: none, contents: 0 },
+  Folder { id: "a", parent: "root", contents: 1 },
+  Folder { id: "b", parent: "root", contents: 2 },
+  Folder { id: "c", parent: "root", contents: 3 },
+  Folder { id: "d", parent: "a", contents: 4 },
+  Folder { id: "e", parent: "d", contents: 5 },
+]
+
+// A series is kept short, since each copy can double the number of folders.
+type Steps = List<Step> where it.size <= 16
+
+test "no series of drags and answers loses a folder's contents" (steps: Steps) {
+  var drive = Drive { folders: at_first }
+  for step in steps { drive.take_step(step) }
+  while not drive.fetched.is_empty() { drive.answer(0, has_room: true) }
+
+  expect at_first.filter(first => not drive.folders.any(each => each.contents == first.contents))
+    == []
+}
