@@ -20,6 +20,7 @@
 5. Letting go does what the badge and the highlight showed.
 6. A folder that I drag never lands in itself, or in anything inside it.
 7. A container opens only after I have paused over it.
+8. What I drop into a folder is never lost because I also moved that folder.
 
 ## Other rules
 - Every target under the pointer is told that the drag entered, even one that's unwilling.
@@ -27,11 +28,11 @@
 - A target that's taken out of the scene is still told that the drag left.
 - A drop tells the targets first, and then asks for the items in the payload's order.
 - A drop uses the latest update, and doesn't look at the keys or the scene again.
-- Over a folder that's being dragged, the whole payload goes to the targets around that folder.
+- Over a folder that's being dragged or moved, the whole payload goes to the targets around it.
 - A target's bounds include its left and top edges, and not its right and bottom ones.
 - A scene refuses a repeated id, or a parent that hasn't been added yet.
 - A container opens even if it refuses the payload, and only once until the drag leaves it. Closing
   it again is up to the program.
 - Drift is measured in a straight line from where the pause began. Pressing a key doesn't end a pause.
 - If a target names a format's parameters, the source has to spell them the same way, apart from case.
-- An item that's still being copied or linked can be picked up again.
+- An item that's still being copied or linked can be picked up again, and can take drops.

@@ -44,7 +44,7 @@ delivered in order.
 | When | Call | Notices |
 |-|-|-|
 | A drag begins | `start(payload)` | `left`, if an earlier drag hadn't ended |
-| The pointer, keys or scene change, or `wake_at()` comes | `update(scene, pointer, keys, now)` | `left`, `entered`, `open` |
+| The pointer, keys or scene change, a transfer finishes, or `wake_at()` comes | `update(scene, pointer, keys, now)` | `left`, `entered`, `open` |
 | The button is released | `drop()` | `left`, `dropped`, `fetch` |
 | Escape is pressed, or the pointer is lost | `cancel()` | `left` |
 | The target has stored an item | `confirm(request)` | `remove` for a move, `finished` |
@@ -55,13 +55,14 @@ delivered in order.
 open. Requests can be answered in any order, even during later drags. They never time out, and
 `finished` follows the last answer.
 
-`start` fails if two items share an id, or an earlier drop is still moving one of them. That changes
-nothing, so call `cancel` if an earlier drag may still be going.
+`start` fails if two items share an id, or an earlier drop is still moving one of them or putting
+something in it. That changes nothing, so call `cancel` if an earlier drag may still be going.
 
 **Confirming a move says that the original can go.** So `decline` if the item was dropped where it
 already lives, even if you reordered it there, or if the original has changed since it was fetched.
 If an item is itself a target, as a folder is, list that target in the item's `own_targets`, along
-with any of its contents that are shown elsewhere in the scene.
+with any of its contents that are shown elsewhere in the scene. No drag reaches those targets
+while the item is being dragged, or until a transfer that moves it has finished.
 
 ## How it chooses
 - **Target.** The innermost one under the pointer that can take some item, or every item if it sets
@@ -89,11 +90,12 @@ takes about 0.5 ms, or 8 ms when it reaches another target.
 **Choosing**
 - The targets under the pointer are the ones that your calls of `add` describe: at each level, the
   last one added whose bounds hold the point. `add` refuses only a repeated id or an unknown parent.
-- Of those, the innermost willing one wins. It's asked to fetch every item that it can take with the
-  chosen effect, once each, in a format that both sides allow with that effect.
+- A drag reaches all of those, except the `own_targets` of an item that's being dragged or moved, and
+  the targets inside them. It never enters, opens or drops on any other.
+- Of those that it reaches, the innermost willing one wins. It's asked to fetch every item that it
+  can take with the chosen effect, once each, in a format that both sides allow with that effect.
 - The keys mean what the table says, in every combination. If they ask for an effect, no other is
   chosen. Effects and formats are preferred, and format names are matched, as described above.
-- A drag never enters, opens or drops on an item's `own_targets`, or a target inside them.
 
 **Dropping**
 - A drop goes to the highlighted target and to no other, with the badge's effect and its number of
@@ -102,6 +104,8 @@ takes about 0.5 ms, or 8 ms when it reaches another target.
   when its request is a move that the session made, and that wasn't already answered or abandoned.
   It removes that one item.
 - A session never has two moves of the same item waiting for an answer.
+- No unfinished transfer moves a folder while another is putting something in it, at any depth. That
+  goes by the folder's `own_targets`, and by how the targets were nested at the drop.
 - A transfer gets one `finished`, from the call that leaves none of its requests waiting.
 - A target is told once each time a drag enters it, and once each time one leaves or drops. After
   any series of calls that ends in `drop` or `cancel`, those two counts are equal.
@@ -121,6 +125,7 @@ edge is `x + width` or `y + height` as floats round it, and a distance is what s
 **Only tested:** the order of notices, the source and the two lists in a `finished` notice, which
 error a refusal gives, the default options, and that the drift allowed is a circle. Generated drags
 are compared with two slow models: one of the choice of target, effect and format, and one of every
-notice in a series of calls. test/large.sh runs the benchmark, and fails if it takes 30 seconds.
+notice in a series of calls. Others overlap on a simulated disk, which must lose nothing.
+test/large.sh runs the benchmark, and fails if it takes 30 seconds.
 
 **Checked at run time:** the delay and the drift in `Options` can't be negative.

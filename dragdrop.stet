@@ -8,7 +8,7 @@ pub module
 // A panic halfway through a drag would leave targets waiting for it to end.
 must only panic explicitly
 
-import ./src/drag { Drag, is_reachable_part }
+import ./src/drag { Drag, is_own_target, is_reachable_part }
 import ./src/keys
 import ./src/notice { entries, exits, fetches }
 import ./src/opener { Opener, Pause }
@@ -16,7 +16,7 @@ import ./src/payload { check_ids, has_distinct_ids }
 import ./src/scene
 import ./src/target
 import ./src/terms
-import ./src/transfers { Transfers, only_finishes, removes_just, reports_ends }
+import ./src/transfers { Transfers, keeps_routes, only_finishes, removes_just, reports_ends }
 
 pub type Convention = keys.Convention
 pub type Delay = opener.Delay
@@ -65,6 +65,13 @@ pub type Session { options: Options, drag: Drag? = none, transfers: Transfers = 
     has_distinct_ids(drag.payload.items) and not @is_moving_any(drag.payload)
   }
 
+  // A drop can't go into an original that's leaving, or move one that's receiving.
+  claim if @drag is some(drag) {
+    not @is_filling_any(drag.payload) and every target in drag.path {
+      not @transfers.is_leaving(target.id) and not is_own_target(drag.payload.items, target.id)
+    }
+  }
+
   claim every pub method { identical(@options, old @options) }
 
 pub fn Session.new(options: Options = Options {}) -> Session {
@@ -86,7 +93,9 @@ pub fn Session.start(edit self, take payload: Payload) -> List<Notice> fails Sta
   }
 
   claim succeeds
-    == (has_distinct_ids(old payload.items) and not (old self).is_moving_any(old payload))
+    == (has_distinct_ids(old payload.items)
+      and not (old self).is_moving_any(old payload)
+      and not (old self).is_filling_any(old payload))
 
   check_ids(payload.items)
 
@@ -96,13 +105,18 @@ pub fn Session.start(edit self, take payload: Payload) -> List<Notice> fails Sta
     fail :still_moving(item.id)
   }
 
+  // A folder could be fetched without what's on its way there, and then be removed with it.
+  for item in payload.items {
+    if item.own_targets.any(id => @transfers.is_receiving(id)) { fail :still_receiving(item.id) }
+  }
+
   notices = @cancel()
   @drag = Drag.new(payload, Opener.new(@options.open_delay, @options.pause_drift))
   notices
 }
 
-// Call this whenever the pointer, the keys or the scene change, and when `wake_at` comes. Between
-// drags it does nothing.
+// Call this whenever the pointer, the keys or the scene change, when a transfer finishes, and when
+// `wake_at` comes. Between drags it does nothing.
 pub fn Session.update(
   edit self,
   scene: Scene,
@@ -119,7 +133,7 @@ pub fn Session.update(
 
   claim @drag?.payload == (old @drag)?.payload
   claim if @drag is some(drag) {
-    is_reachable_part(drag.path, scene.targets_at(pointer), drag.payload.items)
+    is_reachable_part(drag.path, scene.targets_at(pointer), drag.payload.items, @transfers)
       and drag.wanted == keys.wanted_effect(@options.convention)
   }
 
@@ -130,7 +144,8 @@ pub fn Session.update(
   }
 
   edit drag = @drag else return []
-  var notices = drag.move_over(scene.targets_at(pointer), keys.wanted_effect(@options.convention))
+  wanted = keys.wanted_effect(@options.convention)
+  var notices = drag.move_over(scene.targets_at(pointer), wanted, @transfers)
   if drag.opener.update(drag.path, pointer, now) is some(id) { notices.push(:open(id)) }
   notices
 }
@@ -193,11 +208,20 @@ pub fn Session.drop(edit self) -> List<Notice> {
   }
 
   claim does_as_shown(fetches(result), (old self).feedback())
+  claim if old @drag is some(drag) {
+    every id: Text {
+      @transfers.is_leaving(id) == ((old @transfers).is_leaving(id) or drag.would_move(id))
+        and @transfers.is_receiving(id)
+          == ((old @transfers).is_receiving(id) or drag.would_fill(id))
+    }
+  } else {
+    identical(@transfers, old @transfers)
+  }
 
   drag = @drag.take() else return []
   plan = drag.plan else return drag.hover.end(winner: none)
   departures = drag.hover.end(winner: plan.target)
-  requests = @transfers.begin(drag.payload, plan)
+  requests = @transfers.begin(drag.payload, plan, drag.route(plan))
   prove fetches(departures).is_empty()
   prove fetches(departures + requests) == fetches(requests)
   departures + requests
@@ -210,6 +234,7 @@ pub fn Session.drop(edit self) -> List<Notice> {
 pub fn Session.confirm(edit self, request: Request) -> List<Notice> {
   claim identical(@drag, old @drag)
   claim reports_ends(result, old @transfers, @transfers)
+  claim keeps_routes(old @transfers, @transfers)
   claim if (old self).awaits(request) and request.effect == :move {
     removes_just(result, request)
   } else {
@@ -227,6 +252,7 @@ pub fn Session.confirm(edit self, request: Request) -> List<Notice> {
 pub fn Session.decline(edit self, request: Request) -> List<Notice> {
   claim identical(@drag, old @drag)
   claim reports_ends(result, old @transfers, @transfers)
+  claim keeps_routes(old @transfers, @transfers)
   claim only_finishes(result)
   claim every other: Request {
     @awaits(other) == ((old self).awaits(other) and other != request)
@@ -239,6 +265,7 @@ pub fn Session.decline(edit self, request: Request) -> List<Notice> {
 pub fn Session.abandon(edit self, transfer: Int) -> List<Notice> {
   claim identical(@drag, old @drag)
   claim reports_ends(result, old @transfers, @transfers)
+  claim keeps_routes(old @transfers, @transfers)
   claim only_finishes(result)
   claim every request: Request {
     @awaits(request) == ((old self).awaits(request) and request.transfer != transfer)
@@ -267,6 +294,12 @@ pub spec fn Session.has_numbered(self, transfer: Int) -> Bool { transfer < @tran
 
 spec fn Session.is_moving_any(self, payload: Payload) -> Bool {
   any item in payload.items { @transfers.is_moving(payload.source, item.id) }
+}
+
+spec fn Session.is_filling_any(self, payload: Payload) -> Bool {
+  any item in payload.items {
+    any id in item.own_targets { @transfers.is_receiving(id) }
+  }
 }
 
 // Whether this request is part of what has been negotiated for the drag.

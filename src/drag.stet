@@ -7,6 +7,7 @@ import ./opener { Opener }
 import ./payload { Item, Payload }
 import ./target { Target }
 import ./terms { Effect }
+import ./transfers { Route, Transfers }
 
 pub type Drag {
   pub readonly payload: Payload,
@@ -34,15 +35,18 @@ pub fn Drag.move_over(
   edit self,
   take under_pointer: List<Target>,
   wanted: Effect?,
+  transfers: Transfers,
 ) -> List<Notice> {
-  claim is_reachable_part(@path, old under_pointer, @payload.items)
+  claim is_reachable_part(@path, old under_pointer, @payload.items, transfers)
   claim @wanted == wanted and @payload == old @payload
   claim reports_change(result, old @hover.entered, @hover.entered)
   claim every notice in result { notice is :entered(_) | :left(_) }
 
-  if under_pointer.find_where(target => @own_targets.has(target.id)) is some(depth) {
-    under_pointer.truncate(depth)
-  }
+  // What's dropped into a folder that's being moved would be removed along with it.
+  barred = under_pointer.find_where(
+    target => @own_targets.has(target.id) or transfers.is_leaving(target.id)
+  )
+  if barred is some(depth) { under_pointer.truncate(depth) }
 
   // Most movements change nothing, and negotiating looks at every item.
   if under_pointer == @path and wanted == @wanted { return [] }
@@ -53,6 +57,27 @@ pub fn Drag.move_over(
   @hover.move_to(Set.of(@path.map(target => target.id)))
 }
 
+// The targets that a drop would involve.
+pub fn Drag.route(self, plan: Plan) -> Route {
+  proved require @plan == plan
+  claim never panics
+  claim every id: Text {
+    result.leaving.has(id) == @would_move(id) and result.receiving.has(id) == @would_fill(id)
+  }
+
+  depth = @path.find_where(target => target.id == plan.target) else panic("a plan is for the path")
+  receiving = Set.of(@path[..=depth].map(target => target.id))
+  if plan.effect != :move { return Route { leaving: Set(), receiving } }
+
+  delivered = Set.of(plan.deliveries.map(delivery => delivery.item))
+  var leaving = Set<Text>()
+  for item in @payload.items {
+    if delivered.has(item.id) { leaving.extend(item.own_targets) }
+  }
+
+  Route { leaving, receiving }
+}
+
 fn own_targets_of(items: [Item]) -> Set<Text> {
   claim every id: Text { result.has(id) == is_own_target(items, id) }
 
@@ -61,14 +86,38 @@ fn own_targets_of(items: [Item]) -> Set<Text> {
   ids
 }
 
-// `path` is all of `under_pointer` that's outside the items that are being dragged.
-pub spec fn is_reachable_part(path: [Target], under_pointer: [Target], items: [Item]) -> Bool {
-  path.size <= under_pointer.size
-    and path == under_pointer[..path.size]
-    and (every target in path { not is_own_target(items, target.id) })
-    and (path.size == under_pointer.size or is_own_target(items, under_pointer[path.size].id))
+// Whether a drop would move an item that this target stands for.
+pub spec fn Drag.would_move(self, id: Text) -> Bool {
+  @plan is some(plan) and plan.effect == :move and any item in @payload.items {
+    item.own_targets.has(id) and any delivery in plan.deliveries { delivery.item == item.id }
+  }
 }
 
-spec fn is_own_target(items: [Item], id: Text) -> Bool {
+// Whether a drop would go to this target, or to one inside it.
+pub spec fn Drag.would_fill(self, id: Text) -> Bool {
+  @plan is some(plan) and any depth in 0..@path.size {
+    @path[depth].id == id and every outer in 0..depth { @path[outer].id != plan.target }
+  }
+}
+
+// `path` is all of `under_pointer` that's outside the items that are being dragged or moved.
+pub spec fn is_reachable_part(
+  path: [Target],
+  under_pointer: [Target],
+  items: [Item],
+  transfers: Transfers,
+) -> Bool {
+  path.size <= under_pointer.size
+    and path == under_pointer[..path.size]
+    and (every target in path { not is_barred(target.id, items, transfers) })
+    and (path.size == under_pointer.size
+      or is_barred(under_pointer[path.size].id, items, transfers))
+}
+
+spec fn is_barred(id: Text, items: [Item], transfers: Transfers) -> Bool {
+  is_own_target(items, id) or transfers.is_leaving(id)
+}
+
+pub spec fn is_own_target(items: [Item], id: Text) -> Bool {
   any item in items { item.own_targets.has(id) }
 }

@@ -14,13 +14,14 @@ pub data Item {
 // The items that are dragged together, and the id of the source that holds them.
 pub data Payload { source: Text, items: List<Item> }
 
-pub type StartError = duplicate_item(Text) | still_moving(Text)
+pub type StartError = duplicate_item(Text) | still_moving(Text) | still_receiving(Text)
 
 pub StartError is Shown {
   fn text(self) -> Text {
     match self {
       :duplicate_item(id) => "the payload has two items called {id}"
       :still_moving(id) => "an earlier drop is still moving {id}"
+      :still_receiving(id) => "an earlier drop is still putting something in {id}"
     }
   }
 }

@@ -17,8 +17,20 @@ pub type Transfers { open: Map<Int, Transfer> = Map(), pub readonly next_number:
     if @awaits(one) and @awaits(other) and move_same_item(one, other) { one == other }
   }
 
+  // Nothing is on its way into an original that a receipt is going to remove.
+  claim every target: Text { not (@is_leaving(target) and @is_receiving(target)) }
+
+// The targets that a transfer involves, until it has finished.
+pub data Route {
+  // Those that stand for the items that it moves.
+  leaving: Set<Text>,
+  // The one that it was dropped on, and those around that.
+  receiving: Set<Text>,
+}
+
 type Transfer {
   source: Text,
+  route: Route,
   // Every item of the payload, even those that the target didn't ask for.
   items: List<Text>,
   awaited: Set<Request>,
@@ -48,6 +60,14 @@ spec fn move_same_item(one: Request, other: Request) -> Bool {
     and one.item == other.item
 }
 
+pub fn Transfers.is_leaving(self, target: Text) -> Bool {
+  @open.any((_, transfer) => transfer.route.leaving.has(target))
+}
+
+pub fn Transfers.is_receiving(self, target: Text) -> Bool {
+  @open.any((_, transfer) => transfer.route.receiving.has(target))
+}
+
 // The items of a source whose moves haven't been answered yet.
 pub fn Transfers.moving_from(self, source: Str) -> Set<Text> {
   claim every item: Text { result.has(item) == @is_moving(source, item) }
@@ -74,9 +94,11 @@ fn Transfer.moving_from(self, source: Str) -> List<Text> {
 }
 
 // Returns a fetch for each of the plan's deliveries.
-pub fn Transfers.begin(edit self, payload: Payload, plan: Plan) -> List<Notice> {
+pub fn Transfers.begin(edit self, payload: Payload, plan: Plan, take route: Route) -> List<Notice> {
   proved require not plan.deliveries.is_empty() and has_no_repeats(plan.deliveries)
   proved require every each in plan.deliveries { not @is_moving(payload.source, each.item) }
+  proved require every id in route.leaving { not route.receiving.has(id) and not @is_receiving(id) }
+  proved require every id in route.receiving { not @is_leaving(id) }
 
   spec expected = requests_for(old @next_number, payload.source, plan)
 
@@ -88,10 +110,14 @@ pub fn Transfers.begin(edit self, payload: Payload, plan: Plan) -> List<Notice> 
   }
 
   claim @next_number == old @next_number + 1
+  claim every id: Text {
+    @is_leaving(id) == ((old self).is_leaving(id) or (old route).leaving.has(id))
+      and @is_receiving(id) == ((old self).is_receiving(id) or (old route).receiving.has(id))
+  }
 
   requests = requests_for(@next_number, payload.source, plan)
   items = payload.items.map(item => item.id)
-  @open[@next_number] = Transfer { source: payload.source, items, awaited: Set.of(requests) }
+  @open[@next_number] = Transfer { source: payload.source, route, items, awaited: Set.of(requests) }
   @next_number += 1
   requests.map(request => Notice.fetch(request))
 }
@@ -125,6 +151,7 @@ pub fn Transfers.answer(edit self, request: Request, is_received: Bool) -> List<
   }
 
   claim @next_number == old @next_number
+  claim keeps_routes(old self, self)
 
   edit transfer = @open.get(request.transfer) else return []
   if not transfer.awaited.swap_remove(request) { return [] }
@@ -156,6 +183,7 @@ pub fn Transfers.finish(edit self, number: Int) -> List<Notice> {
   }
 
   claim @next_number == old @next_number
+  claim keeps_routes(old self, self)
 
   transfer = @open.swap_remove(number) else return []
   [:finished(transfer.outcome(number))]
@@ -174,6 +202,13 @@ fn Transfer.outcome(self, number: Int) -> Outcome {
 pub spec fn reports_ends(notices: [Notice], before: Transfers, after: Transfers) -> Bool {
   every number: Int {
     finishes(notices, number) == Int(before.is_pending(number) and not after.is_pending(number))
+  }
+}
+
+// Each transfer that's still open involves the targets that it did before.
+pub spec fn keeps_routes(before: Transfers, after: Transfers) -> Bool {
+  every number, transfer in after.open {
+    before.open.get(number) is some(earlier) and identical(transfer.route, earlier.route)
   }
 }
 

@@ -1,14 +1,14 @@
 // Drops that overlap in time, where the item of one is the target of another.
 
-import dragdrop { Item, Notice, Request, Session }
-import ./desktop { file, from_disk, on_bin, on_photos, on_trips, point_at }
+import dragdrop { Item, Keys, Notice, Request, Session }
+import ./desktop { dragging, file, from_disk, on_bin, on_photos, on_trips, on_window, point_at }
 
 fn item_for(target: Str) -> Item { Item { ..file(target), own_targets: [target] } }
 
 // A drag that can't start asks for nothing.
-fn try_move(edit session: Session, item: Item, x: F64) -> List<Request> {
+fn try_drop(edit session: Session, item: Item, x: F64, keys: Keys = Keys {}) -> List<Request> {
   _ = session.start(from_disk([item])) catch _ { return [] }
-  _ = point_at(edit session, x)
+  _ = point_at(edit session, x, keys)
   session.drop().filter_map(notice => if notice is :fetch(request) { request } else { none })
 }
 
@@ -18,21 +18,65 @@ fn confirm_all(edit session: Session, requests: [Request]) -> List<Notice> {
 
 test "two folders that are dragged into each other aren't both removed" {
   var session = Session.new()
-  first = try_move(edit session, item_for("photos"), on_bin)
-  second = try_move(edit session, item_for("bin"), on_photos)
+  first = try_drop(edit session, item_for("photos"), on_bin)
+  second = try_drop(edit session, item_for("bin"), on_photos)
   expect confirm_all(edit session, first + second).filter(notice => notice is :remove(_, _))
     == [:remove("disk", "photos")]
 }
 
 test "a file dropped over a folder that's being moved goes to the target around that folder" {
   var session = Session.new()
-  _ = try_move(edit session, item_for("photos"), on_bin)
-  requests = try_move(edit session, file("a"), each(on_photos, on_trips))
+  _ = try_drop(edit session, item_for("photos"), on_bin)
+  requests = try_drop(edit session, file("a"), each(on_photos, on_trips))
   expect requests.map(request => request.target) == ["window"]
 }
 
 test "a folder isn't moved while a file is on its way into it" {
   var session = Session.new()
-  _ = try_move(edit session, file("a"), each(on_photos, on_trips))
-  expect try_move(edit session, item_for("photos"), on_bin) == []
+  _ = try_drop(edit session, file("a"), each(on_photos, on_trips))
+  expect try_drop(edit session, item_for("photos"), on_bin) == []
+}
+
+fn settle(edit session: Session, request: Request) {
+  _ = match each(0..3) {
+    0 => session.confirm(request)
+    1 => session.decline(request)
+    else => session.abandon(request.transfer)
+  }
+}
+
+test "a folder takes drops again once its move has finished, even in the same drag" {
+  var session = Session.new()
+  requests = try_drop(edit session, item_for("photos"), on_bin)
+  _ = session.start(from_disk([file("a")]))
+  expect point_at(edit session, on_photos) == [:entered("window")]
+  expect session.wake_at() is none
+
+  settle(edit session, requests[0])
+  expect point_at(edit session, on_photos) == [:entered("photos")]
+  expect session.feedback().highlight == "photos"
+}
+
+test "a folder can be picked up once what was on its way there has been settled" {
+  var session = Session.new()
+  requests = try_drop(edit session, file("a"), on_trips, Keys { control: each(false, true) })
+  payload = from_disk([file("b"), Item { ..file("album"), own_targets: ["pane", "photos"] }])
+  expect session.start(payload) fails :still_receiving("album")
+
+  settle(edit session, requests[0])
+  expect session.start(payload) == []
+}
+
+test "a folder that's only copied, or that a move leaves behind, still takes drops" {
+  var session = dragging([file("b"), Item { ..file("album", [:copy]), own_targets: ["photos"] }])
+  _ = point_at(edit session, on_window, each(Keys { shift: true }, Keys { control: true }))
+  _ = session.drop()
+  expect try_drop(edit session, file("a"), on_photos).map(request => request.target) == ["photos"]
+}
+
+test "a folder that refused a drop, and let it pass outward, can be picked up" {
+  var session = Session.new()
+  requests = try_drop(edit session, file("a", [:copy]), on_bin)
+  expect requests.map(request => request.target) == ["window"]
+  expect session.start(from_disk([item_for("bin")])) == []
 }
