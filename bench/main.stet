@@ -1,4 +1,5 @@
-// Times each stage of moving 100,000 files in a scene of 100,000 folders.
+// Times each stage of moving 100,000 files in a scene of 100,000 folders, and then a drag of
+// pictures onto a converter that lists every format that it knows.
 
 import dragdrop { Item, Keys, Payload, Point, Rect, Scene, Session, Target, Terms }
 
@@ -45,4 +46,18 @@ fn main() {
   }
 
   lap(edit since, "drop, confirm and remove {removed}")
+  reach_converter()
+}
+
+fn reach_converter() {
+  var scene = Scene.new(), session = Session.new()
+  accepts = List.filled_by(1_000, number => Terms { ..files[0], format: "image/x-{number}" })
+  scene.add(Target { id: "converter", accepts }, Rect { x: 0.0, y: 0.0, width: 1.0, height: 1.0 })
+  items =
+    List.filled_by(10_000, number => Item { id: "{number}", offers: [accepts[number % 1_000]] })
+  _ = session.start(Payload { source: "disk", items })
+
+  var since = Clock.monotonic()
+  _ = session.update(scene, Point { x: 0.0, y: 0.0 }, Keys {}, since)
+  lap(edit since, "match 10,000 items with 1,000 formats, {session.feedback().badge}")
 }

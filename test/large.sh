@@ -1,6 +1,6 @@
 #!/bin/sh
-# Moves 100,000 items in a scene of 100,000 targets. That takes about a second, so the time limit
-# only stops a stage that has become quadratic.
+# Moves 100,000 items in a scene of 100,000 targets, and matches 10,000 with 1,000 formats. That
+# takes a second or two, so the time limit only stops a stage that has become quadratic.
 set -eu
 
 folder=$(mktemp -d)
@@ -10,3 +10,4 @@ stet build bench/main.stet -o "$folder/bench"
 timeout 30 "$folder/bench" > "$folder/report"
 cat "$folder/report"
 grep -q '^drop, confirm and remove 100000:' "$folder/report"
+grep -q '^match 10,000 items with 1,000 formats, allowed(.*move, .*10000, .*10000):' "$folder/report"
