@@ -1,0 +1,80 @@
+// Makes each list that a program can give very long, one at a time, and times a whole drag. Each
+// takes well under a second, and would take minutes if its work grew with the square of the length.
+
+import dragdrop { Effect, Item, Keys, Payload, Point, Rect, Scene, Session, Target, Terms }
+
+const long = 100_000
+const everywhere = Rect { x: 0.0, y: 0.0, width: 1.0, height: 1.0 }
+
+type Part =
+  | items
+  | offers
+  | offered_effects
+  | own_targets
+  | accepted_formats
+  | accepted_effects
+  | siblings
+  | depth
+
+fn size_of(part: Part, stretched: Part) -> Size {
+  if part == stretched { long } else { 2 }
+}
+
+// Only the second half of the formats can match, so that no search ends early.
+fn terms_of(other_format: Str, formats: Size, effects: Size) -> List<Terms> {
+  List.filled_by(formats, at => Terms {
+    format: if at < formats / 2 { "{other_format} {at}" } else { "file" },
+    effects: List.filled_by(effects, each => if each < effects / 2 { Effect.link } else { :move }),
+  })
+}
+
+fn payload_of(stretched: Part) -> Payload {
+  offers = terms_of("offered", size_of(:offers, stretched), size_of(:offered_effects, stretched))
+  items = List.filled_by(size_of(:items, stretched), number => Item {
+    id: "{number}",
+    offers,
+    own_targets: List.filled_by(size_of(:own_targets, stretched), at => "view {at} of {number}"),
+  })
+
+  Payload { source: "disk", items }
+}
+
+// Only the outermost target is willing.
+fn scene_of(stretched: Part) -> Scene {
+  var scene = Scene.new()
+  accepts = terms_of(
+    "accepted",
+    size_of(:accepted_formats, stretched),
+    size_of(:accepted_effects, stretched),
+  )
+  scene.add(Target { id: "0", accepts }, everywhere)
+  for at in 0..size_of(:siblings, stretched) {
+    scene.add(Target { id: "sibling {at}" }, everywhere, inside: "0")
+  }
+
+  for at in 1..size_of(:depth, stretched) {
+    scene.add(Target { id: "{at}", opens: true }, everywhere, inside: "{at - 1}")
+  }
+
+  scene
+}
+
+fn main() {
+  for part in Part.all {
+    began = Clock.monotonic()
+    scene = scene_of(part)
+    var session = Session.new(), finished = 0
+    _ = session.start(payload_of(part))
+    for keys in [Keys {}, Keys { shift: true }] {
+      _ = session.update(scene, Point { x: 0.0, y: 0.0 }, keys, began)
+    }
+
+    for notice in session.drop() {
+      :fetch(request) = notice else continue
+      finished += session.confirm(request).count(reply => reply is :finished(_))
+    }
+
+    Console.print("{finished} finished with many {part.name}: {Clock.monotonic() - began}")
+    _ = Stdout.flush()  // If the next one never ends, the report shows how far this got.
+  }
+}
