@@ -84,7 +84,8 @@ while the item is being dragged, or until a transfer that moves it has finished.
 On a PC, Alt only counts if neither Control nor Shift is held.
 
 There are no size limits. In bench/main.stet, with 100,000 items over 100,000 targets, an update
-takes about 0.5 ms, or 8 ms when it reaches another target.
+takes about 0.5 ms, or 8 ms when it reaches another target. That second time grows with the number
+of items times the number of formats that the target lists.
 
 ## What's proved
 **Choosing**
@@ -126,6 +127,7 @@ edge is `x + width` or `y + height` as floats round it, and a distance is what s
 error a refusal gives, the default options, and that the drift allowed is a circle. Generated drags
 are compared with two slow models: one of the choice of target, effect and format, and one of every
 notice in a series of calls. Others overlap on a simulated disk, which must lose nothing.
-test/large.sh runs the benchmark, and fails if it takes 30 seconds.
+test/large.sh runs the benchmark, test/growth.sh makes each kind of list very long, and each fails
+if it takes 30 seconds.
 
 **Checked at run time:** the delay and the drift in `Options` can't be negative.

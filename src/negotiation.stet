@@ -33,10 +33,17 @@ fn choose_effect(target: Target, items: [Item], wanted: Effect?) -> Effect? {
   claim if result is some(effect) { is_possible(target, items, wanted, effect) }
   claim if result is some(effect) and wanted is none { is_best_effect(target, items, effect) }
 
-  // Leaving fewer items behind comes first, and the target's preference settles a tie.
+  // An effect is a candidate once for each format that lists it, but its items are counted once.
   candidates = shared_effects(target, items).filter(effect => wanted is none or wanted == effect)
-  best = try candidates.max_by(effect => count_taken(target, items, effect))
-  if target.needs_all and count_taken(target, items, best) < items.size { none } else { best }
+  taken = Effect.all.map(effect => if candidates.has(effect) {
+    count_taken(target, items, effect)
+  } else {
+    0
+  })
+
+  // Leaving fewer items behind comes first, and the target's preference settles a tie.
+  best = try candidates.max_by(effect => taken[Int(effect)])
+  if target.needs_all and taken[Int(best)] < items.size { none } else { best }
 }
 
 // The effects with which the target can take some item, in the target's order.
