@@ -24,6 +24,11 @@ fn main() {
 
   for notice in notices {
     :fetch(request) = notice else continue
+    if request.target == request.source {
+      _ = session.decline(request)  // It's already there, and confirming would remove it.
+      continue
+    }
+
     done.push(request.item)  // Store the item first, and only then confirm it.
     for reply in session.confirm(request) {
       if reply is :remove(_, item) { todo.retain(card => card != item) }
