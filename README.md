@@ -43,8 +43,8 @@ demo/main.stet handles every notice, and is the one to start from. Build it with
 `stet build demo/main.stet -o tmp/demo`.
 
 ## Calls
-Keep one `Session` for as long as the program runs. Each call that changes it returns notices, to be
-delivered in order.
+Keep one `Session` for as long as the program runs, and don't copy it. Each call that changes it
+returns notices, to be delivered in order.
 
 | When | Call | Notices |
 |-|-|-|
@@ -65,9 +65,11 @@ something in it. That changes nothing, so call `cancel` if an earlier drag may s
 
 **Confirming a move says that the original can go.** So `decline` if the item was dropped where it
 already lives, even if you reordered it there, or if the original has changed since it was fetched.
+Don't let the user drag an item from its new place until you have confirmed it.
+
 If an item is itself a target, as a folder is, list that target in the item's `own_targets`, along
-with any of its contents that are shown elsewhere in the scene. No drag reaches those targets
-while the item is being dragged, or until a transfer that moves it has finished.
+with any of its contents that are shown elsewhere in the scene. No drag reaches those targets while
+the item is being dragged, or until a transfer that moves it has finished.
 
 ## How it chooses
 - **Target.** The innermost one under the pointer that can take some item, or every item if it sets
