@@ -1,12 +1,6 @@
 # Notes
 
 ## Open questions for the owner
-- **Is a target willing if it can take only some of the items?** Here it is, unless it sets
-  `needs_all`. The feedback says how many it would take, and the rest stay with the source.
-- **What if the keys ask for an effect that the innermost target doesn't allow?** Here that target
-  is unwilling, so one around it may win. The user never gets an effect other than the one asked for.
-- **Does a receipt count once its request was declined or abandoned?** Here it doesn't. The source
-  keeps its original, so at worst there are two of the item.
 - **What does a move onto the item's own container mean?** Here it's a move like any other, since
   cards are reordered that way and the package can't tell where an item lives. A target that makes
   no new copy has to decline, or the only one would be removed. It happens often, since letting a
@@ -15,18 +9,9 @@
 - **Should a `start` that's refused end the drag before it?** Here it changes nothing. So if that
   drag's release was lost, and the program doesn't call `cancel`, the next release drops the earlier
   items, and may move them. To end it, `start` would have to return notices along with its error.
-- **Who notices that an original changed after it was fetched?** Here the program does, unless the
-  change is a drop into the item's `own_targets`. If it confirms anyway, an edit is lost. So is an
-  item that's dragged back from its new place before its receipt. The package could only tell if
-  items had versions, and ids that last across sources.
-- **How long is a folder tied up by a transfer?** Here until the whole transfer has finished. One
-  that's being moved takes no drops, and one that's being filled can't be picked up, even to copy
-  it. Freeing each item at its own answer would allow more, for more bookkeeping.
 - **Should a format's parameters be parsed?** Here they aren't. `text/plain;charset=utf-8` doesn't
   match the same name with a space after the `;`, and `text/*;charset=utf-8` covers no real format.
   The target then gets a later choice of format, or is unwilling.
-- **May a session be copied?** Here it may, as when it's part of a state that's saved for undo, and
-  each copy then removes the same item. As a `unique type` it couldn't be, and nor could that state.
 
 ## Rules that must always hold
 1. My drop goes to the innermost target under the pointer that is willing to take it.
@@ -53,3 +38,11 @@
 - Drift is measured in a straight line from where the pause began. Pressing a key doesn't end a pause.
 - If a target names a format's parameters, the source has to spell them the same way, apart from case.
 - An item that's still being copied or linked can be picked up again, and can take drops.
+- A target that can take only some of the items is willing, unless it sets `needs_all`. The rest
+  stay with the source.
+- If the keys ask for an effect that the innermost target doesn't allow, one around it may win.
+- A receipt after a decline or an abandon is ignored, so the source keeps its original.
+- The program has to notice that an original was edited after it was fetched, and decline.
+- A folder is tied up until its whole transfer has finished. One that's being moved takes no drops,
+  and one that's being filled can't be picked up, even to copy it.
+- A session can be copied, though README.md warns against it, since each copy removes the same item.
