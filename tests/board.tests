@@ -1,0 +1,30 @@
+// Lists of cards for the tests to drag between. A list is both a source and a target.
+
+import dragdrop { Item, Keys, Notice, Payload, Point, Request, Scene, Session, Target, Terms }
+import ./desktop { span }
+
+const cards: List<Terms> = [Terms { format: "card", effects: [:move, :copy] }]
+
+pub fn card(id: Str) -> Item { Item { id, offers: cards } }
+
+pub fn list(id: Str) -> Target { Target { id, accepts: cards } }
+
+pub fn picked_up(source: Str, items: [Item]) -> Session {
+  var session = Session.new()
+  _ = session.start(Payload { source, items })
+  session
+}
+
+// Puts the pointer over these targets, each of which is inside the one before.
+pub fn hover(edit session: Session, path: [Target], keys: Keys = Keys {}) -> List<Notice> {
+  var scene = Scene.new()
+  for depth, target in path {
+    scene.add(target, span(0.0, 1.0), inside: path.get(depth - 1)?.id)
+  }
+
+  session.update(scene, Point { x: 0.0, y: 0.0 }, keys, Clock.monotonic())
+}
+
+pub fn requests_in(notices: [Notice]) -> List<Request> {
+  notices.filter_map(notice => if notice is :fetch(request) { request } else { none })
+}
