@@ -207,6 +207,17 @@ pub fn Session.drop(edit self) -> List<Notice> {
     every j in 0..i { fetches(result)[i].item != fetches(result)[j].item }
   }
 
+  // A receipt from where an item already lives would remove its only copy.
+  claim if old @drag is some(drag) {
+    every request: Request {
+      if result.has(:fetch(request)) and request.effect == :move {
+        request.target != request.source and every item in drag.payload.items {
+          if item.id == request.item { not item.homes.has(request.target) }
+        }
+      }
+    }
+  }
+
   claim does_as_shown(fetches(result), (old self).feedback())
   claim if old @drag is some(drag) {
     every id: Text {

@@ -9,6 +9,9 @@ pub data Item {
   // The targets that stand for this item, as a folder's icon does. The drag never reaches them or
   // anything inside them, since removing the original would destroy what had just been received.
   own_targets: List<Text> = [],
+  // The targets where the item already lives, besides the one that has its source's id. It's never
+  // moved to one, since the receipt would remove the only copy.
+  homes: List<Text> = [],
 }
 
 // The items that are dragged together, and the id of the source that holds them.

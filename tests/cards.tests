@@ -1,0 +1,77 @@
+// Lets a user move cards between lists that hold each id at most once, and that do just what their
+// notices say. It knows none of the package's rules, and only checks that every card is kept.
+
+import dragdrop { Item, Notice, Payload, Request, Session }
+import ./board { card, hover, list }
+
+type Card = milk | eggs
+type Column = todo | done | later
+
+// A list's source either has the list's id, or has one of its own and names the list as a home.
+type Naming = by_source | by_homes
+
+// A drop on a list's tab goes into the list.
+type Part = body | tab
+
+type Board {
+  naming: Naming,
+  // Each card that's showing, with its list.
+  cards: List<(Text, Text)> = [("milk", "todo"), ("eggs", "todo")],
+  waiting: List<Request> = [],
+  session: Session = Session.new(),
+}
+
+// The id of a source or a target begins with its list's.
+fn list_of(id: Str) -> Text { id.cut(' ').0 }
+
+fn Board.deliver(edit self, notices: [Notice]) {
+  for notice in notices {
+    match notice {
+      :fetch(request) => @waiting.push(request)
+      :remove(source, item) => @cards.retain(each => each != (item, list_of(source)))
+      else => {}
+    }
+  }
+}
+
+// Picks up whichever of these cards are showing in the list.
+fn Board.drag(edit self, chosen: [Card], from: Column, onto: Column, part: Part) {
+  var source: Text = from.name, homes: List<Text> = ["{from} tab"]
+  if @naming == :by_homes {
+    source = "{from} view"
+    homes.push(from.name)
+  }
+
+  items = @cards
+    .filter(((id, place)) => place == from.name and chosen.any(each => each.name == id))
+    .map(((id, _)) => Item { ..card(id), homes })
+  _ = @session.start(Payload { source, items }) catch _ { return }
+  _ = hover(edit @session, [list(if part == :tab { "{onto} tab" } else { "{onto}" })])
+  @deliver(@session.drop())
+}
+
+fn Board.answer(edit self, at: Int, has_room: Bool) {
+  request = @waiting.remove(at)
+  if has_room { @cards.push_unique((request.item, list_of(request.target))) }
+  @deliver(if has_room { @session.confirm(request) } else { @session.decline(request) })
+}
+
+// A position, which wraps around in a shorter list.
+type Pick = Int where 0 <= it <= 3
+
+type Step = drag(List<Card>, from: Column, onto: Column, Part) | confirm(Pick) | decline(Pick)
+
+test "after any series of moves, each card is in one list" (naming: Naming, steps: List<Step>) {
+  var board = Board { naming }
+  for step in steps {
+    match step {
+      :drag(chosen, from, onto, part) => board.drag(chosen, from, onto, part)
+      _ if board.waiting.is_empty() => {}
+      :confirm(pick) => board.answer(pick % board.waiting.size, has_room: true)
+      :decline(pick) => board.answer(pick % board.waiting.size, has_room: false)
+    }
+  }
+
+  while not board.waiting.is_empty() { board.answer(0, has_room: true) }
+  expect board.cards.map(((id, _)) => id).sorted() == ["eggs", "milk"]
+}
