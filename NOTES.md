@@ -1,11 +1,6 @@
 # Notes
 
 ## Open questions for the owner
-- **What does a move onto the item's own container mean?** Here it's a move like any other, since
-  cards are reordered that way and the package can't tell where an item lives. A target that makes
-  no new copy has to decline, or the only one would be removed. It happens often, since letting a
-  folder go over itself drops it on its parent. The package could refuse a move whose target has the
-  source's id, but then reordering would need another way.
 - **Should a `start` that's refused end the drag before it?** Here it changes nothing. So if that
   drag's release was lost, and the program doesn't call `cancel`, the next release drops the earlier
   items, and may move them. To end it, `start` would have to return notices along with its error.
@@ -14,7 +9,8 @@
   The target then gets a later choice of format, or is unwilling.
 
 ## Rules that must always hold
-1. My drop goes to the innermost target under the pointer that is willing to take it.
+1. My drop goes to the innermost target under the pointer that is willing to take it, or nowhere if
+   it would only move items that already live there.
 2. Each item travels in a format, and with an effect, that both its source and the target allow. If
    my keys ask for an effect, I get that one or no drop.
 3. An original is removed if I moved it and its receipt was confirmed, once, and never otherwise.
@@ -23,6 +19,7 @@
 6. A folder that I drag never lands in itself, or in anything inside it.
 7. A container opens only after I have paused over it.
 8. What I drop into a folder is never lost because I also moved that folder.
+9. An item is never moved to one of its homes.
 
 ## Other rules
 - Every target under the pointer is told that the drag entered, even one that's unwilling.

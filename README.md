@@ -24,11 +24,6 @@ fn main() {
 
   for notice in notices {
     :fetch(request) = notice else continue
-    if request.target == request.source {
-      _ = session.decline(request)  // It's already there, and confirming would remove it.
-      continue
-    }
-
     done.push(request.item)  // Store the item first, and only then confirm it.
     for reply in session.confirm(request) {
       if reply is :remove(_, item) { todo.retain(card => card != item) }
@@ -63,9 +58,14 @@ open. Requests can be answered in any order, even during later drags. They never
 `start` fails if two items share an id, or an earlier drop is still moving one of them or putting
 something in it. That changes nothing, so call `cancel` if an earlier drag may still be going.
 
-**Confirming a move says that the original can go.** So `decline` if the item was dropped where it
-already lives, even if you reordered it there, or if the original has changed since it was fetched.
-Don't let the user drag an item from its new place until you have confirmed it.
+**Confirming a move says that the original can go.** So `decline` if the original has changed since
+it was fetched. Don't let the user drag an item from its new place until you have confirmed it.
+
+**An item is never moved to one of its homes,** the targets where it already lives. The target that
+has the source's id is a home of every item. List any others in the item's `homes`, such as its
+folder's window and that folder's entry in a sidebar. A target inside a home isn't thereby a home.
+A list that reorders its cards, by taking the drop and declining it, has to give its source an id
+other than its target's, and leave that target out of `homes`.
 
 If an item is itself a target, as a folder is, list that target in the item's `own_targets`, along
 with any of its contents that are shown elsewhere in the scene. No drag reaches those targets while
@@ -80,6 +80,9 @@ the item is being dragged, or until a transfer that moves it has finished.
 - **Format.** For each item, the target's first choice among those that both sides allow with that
   effect. A target may accept `image/*` or `*/*`, and then the source's order decides. Case is
   ignored, and `text/plain` covers `text/plain;charset=utf-8`.
+- **Homes.** The target and the effect are chosen from all the items. A move then leaves behind
+  those that have this target as a home. If no item is left to move, the badge refuses and letting
+  go is a cancel. Homes make no difference to copying, linking, entering or opening.
 - **Opening.** The innermost target with `opens: true` is told to open once the pointer has stayed
   within 4 units of one spot on it for 700 ms. `Session.new(Options { … })` can change both.
 
@@ -102,12 +105,14 @@ of items times the number of formats that the target lists.
   the targets inside them. It never enters, opens or drops on any other.
 - Of those that it reaches, the innermost willing one wins. It's asked to fetch every item that it
   can take with the chosen effect, once each, in a format that both sides allow with that effect.
+  A move leaves out just the items that have it as a home, and if that leaves none, there's no drop.
 - The keys mean what the table says, in every combination. If they ask for an effect, no other is
   chosen. Effects and formats are preferred, and format names are matched, as described above.
 
 **Dropping**
 - A drop goes to the highlighted target and to no other, with the badge's effect and its number of
   items. If the badge refuses, nothing is fetched.
+- No request moves an item to one of its homes.
 - Only `confirm` tells a source to remove anything. After any series of calls, it does so exactly
   when its request is a move that the session made, and that wasn't already answered or abandoned.
   It removes that one item.
@@ -127,13 +132,15 @@ of items times the number of formats that the target lists.
 None of the package's own indexes or sums can panic, short of 2^63 drops.
 
 **Where the proofs stop.** They cover the notices that one session returns. Your program has to
-deliver them, list an item's `own_targets`, end each drag, and confirm only what it has stored. A far
-edge is `x + width` or `y + height` as floats round it, and a distance is what std's `hypot` returns.
+deliver them, list an item's `own_targets` and `homes`, end each drag, and confirm only what it has
+stored. A far edge is `x + width` or `y + height` as floats round it, and a distance is what std's
+`hypot` returns.
 
 **Only tested:** the order of notices, the source and the two lists in a `finished` notice, which
 error a refusal gives, the default options, and that the drift allowed is a circle. Generated drags
 are compared with two slow models: one of the choice of target, effect and format, and one of every
-notice in a series of calls. Others overlap on a simulated disk, which must lose nothing.
+notice in a series of calls. Others overlap on a simulated disk, which must lose nothing, and on a
+board, which must end with each card in one list.
 test/large.sh runs the benchmark, test/growth.sh makes each kind of list very long, and each fails
 if it takes 30 seconds.
 

@@ -240,8 +240,6 @@ pub fn Session.drop(edit self) -> List<Notice> {
 
 // Says that the target has safely stored a request's item. If it was moved, the source is now told
 // to remove it. This does nothing if the request was already answered or abandoned.
-//
-// If an item was dropped where it already lives, decline it, or its only copy would be removed.
 pub fn Session.confirm(edit self, request: Request) -> List<Notice> {
   claim identical(@drag, old @drag)
   claim reports_ends(result, old @transfers, @transfers)

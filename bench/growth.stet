@@ -11,6 +11,7 @@ type Part =
   | offers
   | offered_effects
   | own_targets
+  | homes
   | accepted_formats
   | accepted_effects
   | siblings
@@ -34,6 +35,7 @@ fn payload_of(stretched: Part) -> Payload {
     id: "{number}",
     offers,
     own_targets: List.filled_by(size_of(:own_targets, stretched), at => "view {at} of {number}"),
+    homes: List.filled_by(size_of(:homes, stretched), at => "home {at} of {number}"),
   })
 
   Payload { source: "disk", items }

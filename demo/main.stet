@@ -69,8 +69,7 @@ fn Board.deliver(edit self, notices: [Notice]) {
   }
 }
 
-// A real target may answer much later, once the data has arrived and been saved. One that's
-// also a source has to decline an item that it already holds, or its only copy would be removed.
+// A real target may answer much later, once the data has arrived and been saved.
 fn Board.receive(edit self, request: Request) -> List<Notice> {
   if @column.size == column_limit { return @session.decline(request) }
   @column.push(request.item)

@@ -20,7 +20,7 @@ pub type Drag {
   pub opener: Opener,
 }
   // The plan is never out of date.
-  claim @plan == negotiate(@payload.items, @path, @wanted)
+  claim @plan == negotiate(@payload, @path, @wanted)
   claim every id: Text {
     @hover.entered.has(id) == any target in @path { target.id == id }
   }
@@ -53,7 +53,7 @@ pub fn Drag.move_over(
 
   @path = under_pointer
   @wanted = wanted
-  @plan = negotiate(@payload.items, @path, wanted)
+  @plan = negotiate(@payload, @path, wanted)
   @hover.move_to(Set.of(@path.map(target => target.id)))
 }
 

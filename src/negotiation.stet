@@ -1,28 +1,38 @@
 // Works out what a drop would do: its target, its effect, and a format for each item.
 
-import ./payload { Item, has_distinct_ids }
+import ./payload { Item, Payload, has_distinct_ids }
 import ./target { Target }
 import ./terms { Effect, Terms, covers }
 
 pub data Delivery { item: Text, format: Text }
 
-// The deliveries are in the payload's order, and leave out the items that the target can't take.
+// The deliveries are in the payload's order. They leave out the items that the target can't take,
+// and those that would be moved to where they already live.
 pub data Plan { target: Text, effect: Effect, deliveries: List<Delivery> }
 
 // Plans a drop on the innermost willing target of `path`, which runs from the outermost inward.
 // `wanted` is the effect that the user's keys ask for.
-pub fn negotiate(items: [Item], path: [Target], wanted: Effect?) -> Plan? {
-  claim (result is none) == every target in path { not is_willing(target, items, wanted) }
+pub fn negotiate(payload: Payload, path: [Target], wanted: Effect?) -> Plan? {
+  claim (result is none)
+    == ((every target in path { not is_willing(target, payload.items, wanted) })
+      or any depth in 0..path.size {
+        only_moves_home(path[depth], payload, wanted)
+          and are_unwilling_inside(path, depth, payload.items, wanted)
+      })
+
   claim if result is some(plan) {
     any depth in 0..path.size {
-      is_agreed(plan, path[depth], items, wanted)
-        and every inner in depth + 1..path.size { not is_willing(path[inner], items, wanted) }
+      is_agreed(plan, path[depth], payload, wanted)
+        and are_unwilling_inside(path, depth, payload.items, wanted)
     }
   }
 
   for target in reverse path {
-    effect = choose_effect(target, items, wanted) else continue
-    return Plan { target: target.id, effect, deliveries: deliveries(target, items, effect) }
+    effect = choose_effect(target, payload.items, wanted) else continue
+    plan = Plan { target: target.id, effect, deliveries: deliveries(target, payload, effect) }
+
+    // Someone who puts items back doesn't want them to go to the target around their home.
+    return if plan.deliveries.is_empty() { none } else { plan }
   }
 
   none
@@ -80,13 +90,13 @@ fn count_taken(target: Target, items: [Item], effect: Effect) -> Int {
   items.count(item => choose_format(target, item, effect) is not none)
 }
 
-fn deliveries(target: Target, items: [Item], effect: Effect) -> List<Delivery> {
-  claim delivers(result, target, items, effect)
-  claim if has_distinct_ids(items) { has_no_repeats(result) }
+fn deliveries(target: Target, payload: Payload, effect: Effect) -> List<Delivery> {
+  claim delivers(result, target, payload, effect)
+  claim if has_distinct_ids(payload.items) { has_no_repeats(result) }
 
-  items.filter_map(item => Delivery {
-    item: item.id,
-    format: try choose_format(target, item, effect),
+  payload.items.filter_map(item => {
+    if effect == :move and payload.is_home(item, target.id) { return none }
+    Delivery { item: item.id, format: try choose_format(target, item, effect) }
   })
 }
 
@@ -123,12 +133,22 @@ pub spec fn is_willing(target: Target, items: [Item], wanted: Effect?) -> Bool {
     or is_possible(target, items, wanted, :link)
 }
 
-pub spec fn is_agreed(plan: Plan, target: Target, items: [Item], wanted: Effect?) -> Bool {
+spec fn are_unwilling_inside(path: [Target], depth: Size, items: [Item], wanted: Effect?) -> Bool {
+  every inner in depth + 1..path.size { not is_willing(path[inner], items, wanted) }
+}
+
+// The effect is a move, and every item that the target can take with it already lives there.
+spec fn only_moves_home(target: Target, payload: Payload, wanted: Effect?) -> Bool {
+  is_chosen(target, payload.items, wanted, :move)
+    and every item in payload.items { not is_sent(target, payload, item, :move) }
+}
+
+pub spec fn is_agreed(plan: Plan, target: Target, payload: Payload, wanted: Effect?) -> Bool {
   plan.target == target.id
-    and is_possible(target, items, wanted, plan.effect)
-    and (wanted is not none or is_best_effect(target, items, plan.effect))
-    and delivers(plan.deliveries, target, items, plan.effect)
-    and if has_distinct_ids(items) { has_no_repeats(plan.deliveries) }
+    and is_chosen(target, payload.items, wanted, plan.effect)
+    and not plan.deliveries.is_empty()
+    and delivers(plan.deliveries, target, payload, plan.effect)
+    and if has_distinct_ids(payload.items) { has_no_repeats(plan.deliveries) }
 }
 
 pub spec fn has_no_repeats(list: [Delivery]) -> Bool {
@@ -137,26 +157,37 @@ pub spec fn has_no_repeats(list: [Delivery]) -> Bool {
   }
 }
 
+spec fn is_chosen(target: Target, items: [Item], wanted: Effect?, effect: Effect) -> Bool {
+  is_possible(target, items, wanted, effect)
+    and (wanted is not none or is_best_effect(target, items, effect))
+}
+
 spec fn is_possible(target: Target, items: [Item], wanted: Effect?, effect: Effect) -> Bool {
   (wanted is none or wanted == effect)
     and (any item in items { can_take(target, item, effect) })
     and (not target.needs_all or every item in items { can_take(target, item, effect) })
 }
 
-// Everything that's delivered is allowed, and every item that can be delivered is.
-spec fn delivers(list: [Delivery], target: Target, items: [Item], effect: Effect) -> Bool {
+// Everything that's delivered is allowed, and every item that should be delivered is.
+spec fn delivers(list: [Delivery], target: Target, payload: Payload, effect: Effect) -> Bool {
   (every delivery in list {
-    any item in items {
+    any item in payload.items {
       item.id == delivery.item
+        and is_sent(target, payload, item, effect)
         and both_allow(target, item, delivery.format, effect)
         and delivery.format == best_format(target, item, effect)
     }
   })
-    and every item in items {
-      if can_take(target, item, effect) {
+    and every item in payload.items {
+      if is_sent(target, payload, item, effect) {
         any delivery in list { delivery.item == item.id }
       }
     }
+}
+
+spec fn is_sent(target: Target, payload: Payload, item: Item, effect: Effect) -> Bool {
+  can_take(target, item, effect)
+    and (effect != :move or (target.id != payload.source and not item.homes.has(target.id)))
 }
 
 // No effect takes more items, and any that the target lists earlier for these items takes fewer.

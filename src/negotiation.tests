@@ -11,7 +11,7 @@ fn folder(id: Str, effects: [Effect]) -> Target {
 const note = Item { id: "note", offers: [terms_of("text/plain", [:copy, :move])] }
 
 fn outcome(items: [Item], path: [Target], wanted: Effect? = none) -> Text {
-  plan = negotiate(items, path, wanted) else return "refused"
+  plan = negotiate(Payload { source: "disk", items }, path, wanted) else return "refused"
   parts = plan.deliveries.map(delivery => "{delivery.item} as {delivery.format}")
   "{plan.effect} to {plan.target}: {parts.join(", ")}"
 }

@@ -17,6 +17,11 @@ pub data Item {
 // The items that are dragged together, and the id of the source that holds them.
 pub data Payload { source: Text, items: List<Item> }
 
+// Whether one of the payload's items already lives in this target.
+pub fn Payload.is_home(self, item: Item, target: Text) -> Bool {
+  target == @source or item.homes.has(target)
+}
+
 pub type StartError = duplicate_item(Text) | still_moving(Text) | still_receiving(Text)
 
 pub StartError is Shown {

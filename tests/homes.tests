@@ -1,7 +1,10 @@
 // Drags to and from the targets where an item already lives.
 
-import dragdrop { Feedback, Keys, Outcome, Request }
-import ./board { card, hover, list, picked_up }
+import dragdrop { Feedback, Item, Keys, Outcome, Payload, Request, Target, Terms }
+import tasks
+import ./board { card, hover, list, picked_up, requests_in }
+
+fn card_in(home: Str, id: Str) -> Item { Item { ..card(id), homes: [home] } }
 
 test "letting a card go over its own list is a cancel" {
   var session = picked_up("todo", [card("milk")])
@@ -27,4 +30,55 @@ test "a card can be copied onto its own list" {
   expect session.drop() == [:dropped("todo"), :left("board"), :fetch(request)]
   expect session.confirm(request)
     == [:finished(Outcome { transfer: 1, source: "todo", received: ["milk"], left_behind: [] })]
+}
+
+test "a folder is refused over itself and wherever it's shown, but not inside a home" {
+  photos = Item { ..card("photos"), own_targets: ["photos"], homes: ["window", "sidebar"] }
+  var session = picked_up("finder", [photos])
+  _ = hover(edit session, each("window photos", "window", "sidebar").words().map(id => list(id)))
+  expect session.feedback() == Feedback { badge: :refused }
+
+  _ = hover(edit session, [list("window"), list("archive")])
+  expect session.feedback() == Feedback { badge: :allowed(:move, 1, 1), highlight: "archive" }
+}
+
+test "a move leaves out the items that are already there, even if the target needs all" {
+  var session = picked_up("search", [card_in("docs", "a"), card_in("mail", "b")])
+  _ = hover(edit session, [Target { ..list("docs"), needs_all: true }])
+  expect session.feedback() == Feedback { badge: :allowed(:move, 1, 2), highlight: "docs" }
+
+  requests = requests_in(session.drop())
+  expect requests.map(request => request.item) == ["b"]
+  expect session.confirm(requests[0]) == [
+    :remove("search", "b"),
+    :finished(Outcome { transfer: 1, source: "search", received: ["b"], left_behind: ["a"] }),
+  ]
+}
+
+test "an item that's already there still has a say in the effect" {
+  copy_only = Item { id: "a", offers: [Terms { format: "card", effects: [:copy] }] }
+  var session = picked_up("search", [Item { ..copy_only, homes: ["docs"] }, card("b")])
+  _ = hover(edit session, [list("docs")])
+  expect session.feedback().badge == :allowed(:copy, 2, 2)
+}
+
+test "a folder that's left at home takes drops while the rest are moved" {
+  album = Item { ..card_in("docs", "album"), own_targets: ["album"] }
+  var session = picked_up("search", [album, card("b")])
+  _ = hover(edit session, [list("docs")])
+  expect requests_in(session.drop()).size == 1
+
+  _ = session.start(Payload { source: "search", items: [card("c")] })
+  _ = hover(edit session, [list("docs"), list("album")])
+  expect session.feedback().highlight == "album"
+}
+
+test "a home opens after a pause" {
+  var session = picked_up("todo", [card("milk")])
+  path = [Target { ..list("todo"), opens: true }]
+  _ = hover(edit session, path)
+  expect session.feedback() == Feedback { badge: :refused, opening: "todo" }
+
+  _ = tasks.sleep(700ms)
+  expect hover(edit session, path) == [:open("todo")]
 }

@@ -2,7 +2,7 @@
 
 import dragdrop { Effect, Item, Keys, Point, Rect, Scene, Target, Terms }
 import sim
-import ./desktop { dragging }
+import ./board { picked_up }
 
 // A pane covers whole cells of a grid. Its columns are consecutive, and so are its rows.
 data Pane { target: Target, columns: List<Int>, rows: List<Int>, lineage: List<Int> }
@@ -52,6 +52,7 @@ fn some_items(count: Int) -> List<Item> {
     id: "item {number}",
     offers: some_terms(["text/plain", "image/png", "image/gif"]),
     own_targets: ["{20 - Sim.below(21)}"],
+    homes: List.filled_by(Sim.below(3), _ => "{Sim.below(8)}"),
   })
 }
 
@@ -116,9 +117,12 @@ fn model_deal(target: Target, items: [Item], wanted: Effect?) -> List<Pairing> {
   deals.min_by(deal => (-deal.size, deal.map(pairing => pairing.rank).sorted())) else []
 }
 
-fn model_fetches(path: [Target], items: [Item], wanted: Effect?) -> List<Text> {
+fn model_fetches(path: [Target], source: Text, items: [Item], wanted: Effect?) -> List<Text> {
   winner = path.last_where(target => model_deal(target, items, wanted).size > 0) else return []
-  model_deal(winner, items, wanted).map(p => "{p.effect} {p.item} to {winner.id} as {p.format}")
+  at_home = items.filter(item => (item.homes + [source]).has(winner.id)).map(item => item.id)
+  model_deal(winner, items, wanted)
+    .filter(p => p.effect != :move or not at_home.has(p.item))
+    .map(p => "{p.effect} {p.item} to {winner.id} as {p.format}")
 }
 
 type PaneCount = Int where 1 <= it <= 8
@@ -136,7 +140,8 @@ test "a drag enters, shows and fetches what the model does" (
 ) {
   panes = some_panes(pane_count)
   items = some_items(item_count)
-  var session = dragging(items), entered = List<Text>(), expected = List<Text>()
+  source = "{11 - Sim.below(12)}"
+  var session = picked_up(source, items), entered = List<Text>(), expected = List<Text>()
   for (x, row, wanted) in moves {
     y = row else middle_row
     keys = Keys { control: wanted == :copy, shift: wanted == :move, alt: wanted == :link }
@@ -152,7 +157,7 @@ test "a drag enters, shows and fetches what the model does" (
 
     path = model_path(panes, items, x, y)
     expect entered == path.map(target => target.id)
-    expected = model_fetches(path, items, wanted)
+    expected = model_fetches(path, source, items, wanted)
   }
 
   shown = session.feedback()
