@@ -1,4 +1,5 @@
-import dragdrop { Feedback, Item, Keys, Options, Point, Scene, Session }
+import dragdrop { Feedback, Item, Keys, Options, Payload, Point, Scene, Session }
+import ./board { card, hover, list, picked_up }
 import ./desktop {
   dragging, file, folder, from_disk, on_bin, on_label, on_photos, on_trips, on_window, outside,
   point_at, span,
@@ -71,4 +72,17 @@ test "a payload with a repeated id is refused, and the drag before it goes on" {
   _ = point_at(edit session, on_photos)
   expect session.start(from_disk([file("b"), file("c"), file("b")])) fails :duplicate_item("b")
   expect session.feedback().highlight == "photos"
+}
+
+test "letting go after a refused pick-up doesn't drop the drag before it" {
+  var session = picked_up("todo", [card("milk")])
+  _ = hover(edit session, [list("bin")])
+  expect session.start(Payload {
+    source: "todo",
+    items: [card("eggs"), card("eggs")],
+  }) fails :duplicate_item("eggs")
+
+  shown = session.feedback()
+  expect hover(edit session, [list("bin")]) + session.drop() == [:left("bin")]
+  expect shown == Feedback { badge: :hidden }
 }
