@@ -289,6 +289,8 @@ pub spec fn Session.is_over(self, target: Text) -> Bool {
   @drag is some(drag) and drag.hover.entered.has(target)
 }
 
+internal spec fn Session.held(self) -> Payload? { @drag?.payload }
+
 internal spec fn Session.pause(self) -> Pause? { @drag?.opener.pause }
 
 spec fn Session.has_paused_over(self, container: Text, now: MonotonicTime) -> Bool {

@@ -52,6 +52,33 @@ pub fn only_a_first_receipt_removes(options: Options, calls: [Call], request: Re
   is_removed == (request.effect == :move and was_asked and not was_settled)
 }
 
+// Letting go only fetches items of the payload that `start` was last given, even if it refused
+// that.
+pub fn only_the_last_pick_up_drops(
+  options: Options,
+  earlier: [Call],
+  payload: Payload,
+  later: [Call],
+) -> List<Notice> {
+  proved require every call in later { call is not :start(_) }
+  claim every request: Request {
+    if result.has(:fetch(request)) {
+      request.source == payload.source and any item in payload.items { item.id == request.item }
+    }
+  }
+
+  var session = Session.new(options)
+  for call in earlier { _ = make(edit session, call) }
+  _ = make(edit session, :start(payload))
+  for call in later {
+    invariant if session.held() is some(held) { held == payload }
+
+    _ = make(edit session, call)
+  }
+
+  session.drop()
+}
+
 pub data Movement { scene: Scene, pointer: Point, keys: Keys, now: MonotonicTime }
 
 // Returns what a drag's last movement tells the targets. It only opens a container if the pointer
