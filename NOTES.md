@@ -1,9 +1,6 @@
 # Notes
 
 ## Open questions for the owner
-- **Should a `start` that's refused end the drag before it?** Here it changes nothing. So if that
-  drag's release was lost, and the program doesn't call `cancel`, the next release drops the earlier
-  items, and may move them. To end it, `start` would have to return notices along with its error.
 - **Should a format's parameters be parsed?** Here they aren't. `text/plain;charset=utf-8` doesn't
   match the same name with a space after the `;`, and `text/*;charset=utf-8` covers no real format.
   The target then gets a later choice of format, or is unwilling.
@@ -20,6 +17,7 @@
 7. A container opens only after I have paused over it.
 8. What I drop into a folder is never lost because I also moved that folder.
 9. An item is never moved to one of its homes.
+10. Letting go never drops anything but what I last tried to pick up.
 
 ## Other rules
 - Every target under the pointer is told that the drag entered, even one that's unwilling.

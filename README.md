@@ -43,7 +43,7 @@ returns notices, to be delivered in order.
 
 | When | Call | Notices |
 |-|-|-|
-| A drag begins | `start(payload)` | `left`, if an earlier drag hadn't ended |
+| A drag begins | `start(payload)` | `left`, if an earlier drag's targets weren't told |
 | The pointer, keys or scene change, a transfer finishes, or `wake_at()` comes | `update(scene, pointer, keys, now)` | `left`, `entered`, `open` |
 | The button is released | `drop()` | `left`, `dropped`, `fetch` |
 | Escape is pressed, or the pointer is lost | `cancel()` | `left` |
@@ -56,7 +56,9 @@ open. Requests can be answered in any order, even during later drags. They never
 `finished` follows the last answer.
 
 `start` fails if two items share an id, or an earlier drop is still moving one of them or putting
-something in it. That changes nothing, so call `cancel` if an earlier drag may still be going.
+something in it. An earlier drag that was still going ends all the same: the badge is hidden at
+once, and its targets get their `left` from the next `update`, `drop`, `cancel` or successful
+`start`. Transfers under way aren't touched.
 
 **Confirming a move says that the original can go.** So `decline` if the original has changed since
 it was fetched. Don't let the user drag an item from its new place until you have confirmed it.
@@ -113,6 +115,8 @@ of items times the number of formats that the target lists.
 - A drop goes to the highlighted target and to no other, with the badge's effect and its number of
   items. If the badge refuses, nothing is fetched.
 - No request moves an item to one of its homes.
+- A drop only fetches items of the payload that `start` was last given. If that was refused, the
+  badge is hidden, nothing opens or is fetched, and no transfer changes.
 - Only `confirm` tells a source to remove anything. After any series of calls, it does so exactly
   when its request is a move that the session made, and that wasn't already answered or abandoned.
   It removes that one item.

@@ -9,6 +9,7 @@ pub module
 must only panic explicitly
 
 import ./src/drag { Drag, is_own_target, is_reachable_part }
+import ./src/hover { Hover }
 import ./src/keys
 import ./src/notice { entries, exits, fetches }
 import ./src/opener { Opener, Pause }
@@ -56,7 +57,14 @@ pub data Feedback {
 }
 
 // Follows one pointer's drags, one after another. Keep it for as long as the program runs.
-pub type Session { options: Options, drag: Drag? = none, transfers: Transfers = Transfers.new() }
+pub type Session {
+  options: Options,
+  drag: Drag? = none,
+  // The targets of a drag that has ended, until they're told. A refused `start` can't tell them.
+  untold: Hover? = none,
+  transfers: Transfers = Transfers.new(),
+}
+  claim @drag is none or @untold is none
   claim if @drag is some(drag) {
     drag.opener.delay == @options.open_delay and identical(drag.opener.drift, @options.pause_drift)
   }
@@ -81,9 +89,11 @@ pub fn Session.new(options: Options = Options {}) -> Session {
 }
 
 // Picks up a payload, which is over nothing until `update` is called. A drag that's still going, as
-// when its button's release was lost, is canceled.
+// when its button's release was lost, is canceled, even if this payload is refused. Its targets are
+// then told by the next `update`, `drop`, `cancel` or successful `start`.
 pub fn Session.start(edit self, take payload: Payload) -> List<Notice> fails StartError {
-  claim if succeeds { tells_targets(result, old self, self) } else { identical(self, old self) }
+  claim if succeeds { tells_targets(result, old self, self) and @untold is none }
+  claim if fails { @drag is none and tells_targets([], old self, self) }
   claim identical(@transfers, old @transfers) and if succeeds { only_hovers(result) }
   claim if succeeds {
     @drag is some(drag)
@@ -96,6 +106,9 @@ pub fn Session.start(edit self, take payload: Payload) -> List<Notice> fails Sta
     == (has_distinct_ids(old payload.items)
       and not (old self).is_moving_any(old payload)
       and not (old self).is_filling_any(old payload))
+
+  // This comes before any refusal, or the next release would drop the earlier items.
+  if @drag.take() is some(earlier) { @untold = earlier.hover }
 
   check_ids(payload.items)
 
@@ -116,7 +129,7 @@ pub fn Session.start(edit self, take payload: Payload) -> List<Notice> fails Sta
 }
 
 // Call this whenever the pointer, the keys or the scene change, when a transfer finishes, and when
-// `wake_at` comes. Between drags it does nothing.
+// `wake_at` comes. Between drags it only returns the `left` notices that a refused `start` owes.
 pub fn Session.update(
   edit self,
   scene: Scene,
@@ -131,7 +144,8 @@ pub fn Session.update(
       or (notice is :open(id) and @is_over(id) and (old self).has_paused_over(id, now))
   }
 
-  claim @drag?.payload == (old @drag)?.payload
+  claim @drag?.payload == (old @drag)?.payload and @untold is none
+  claim if @drag is none { only_hovers(result) }
   claim if @drag is some(drag) {
     is_reachable_part(drag.path, scene.targets_at(pointer), drag.payload.items, @transfers)
       and drag.wanted == keys.wanted_effect(@options.convention)
@@ -143,7 +157,7 @@ pub fn Session.update(
     }
   }
 
-  edit drag = @drag else return []
+  edit drag = @drag else return @cancel()
   wanted = keys.wanted_effect(@options.convention)
   var notices = drag.move_over(scene.targets_at(pointer), wanted, @transfers)
   if drag.opener.update(drag.path, pointer, now) is some(id) { notices.push(:open(id)) }
@@ -178,16 +192,17 @@ pub fn Session.feedback(self) -> Feedback {
 
 // Ends the drag, if there is one, with no drop.
 pub fn Session.cancel(edit self) -> List<Notice> {
-  claim tells_targets(result, old self, self) and @drag is none
+  claim tells_targets(result, old self, self) and @drag is none and @untold is none
   claim identical(@transfers, old @transfers) and only_hovers(result)
 
-  drag = @drag.take() else return []
-  drag.hover.end(winner: none)
+  if @drag.take() is some(drag) { return drag.hover.end(winner: none) }
+  untold = @untold.take() else return []
+  untold.end(winner: none)
 }
 
 // Ends the drag by doing what the feedback shows. If no target is highlighted, that's a cancel.
 pub fn Session.drop(edit self) -> List<Notice> {
-  claim tells_targets(result, old self, self) and @drag is none
+  claim tells_targets(result, old self, self) and @drag is none and @untold is none
   claim every id: Text {
     result.has(:dropped(id)) == ((old self).feedback().highlight == id)
   }
@@ -229,7 +244,7 @@ pub fn Session.drop(edit self) -> List<Notice> {
     identical(@transfers, old @transfers)
   }
 
-  drag = @drag.take() else return []
+  drag = @drag.take() else return @cancel()
   plan = drag.plan else return drag.hover.end(winner: none)
   departures = drag.hover.end(winner: plan.target)
   requests = @transfers.begin(drag.payload, plan, drag.route(plan))
@@ -241,7 +256,7 @@ pub fn Session.drop(edit self) -> List<Notice> {
 // Says that the target has safely stored a request's item. If it was moved, the source is now told
 // to remove it. This does nothing if the request was already answered or abandoned.
 pub fn Session.confirm(edit self, request: Request) -> List<Notice> {
-  claim identical(@drag, old @drag)
+  claim identical(@drag, old @drag) and identical(@untold, old @untold)
   claim reports_ends(result, old @transfers, @transfers)
   claim keeps_routes(old @transfers, @transfers)
   claim if (old self).awaits(request) and request.effect == :move {
@@ -259,7 +274,7 @@ pub fn Session.confirm(edit self, request: Request) -> List<Notice> {
 
 // Says that a request's item couldn't be fetched or stored, so the source keeps it.
 pub fn Session.decline(edit self, request: Request) -> List<Notice> {
-  claim identical(@drag, old @drag)
+  claim identical(@drag, old @drag) and identical(@untold, old @untold)
   claim reports_ends(result, old @transfers, @transfers)
   claim keeps_routes(old @transfers, @transfers)
   claim only_finishes(result)
@@ -272,7 +287,7 @@ pub fn Session.decline(edit self, request: Request) -> List<Notice> {
 
 // Declines all of a transfer's unanswered requests, as when the user stops it or it takes too long.
 pub fn Session.abandon(edit self, transfer: Int) -> List<Notice> {
-  claim identical(@drag, old @drag)
+  claim identical(@drag, old @drag) and identical(@untold, old @untold)
   claim reports_ends(result, old @transfers, @transfers)
   claim keeps_routes(old @transfers, @transfers)
   claim only_finishes(result)
@@ -285,8 +300,10 @@ pub fn Session.abandon(edit self, transfer: Int) -> List<Notice> {
 
 // The claims above are written in terms of these definitions.
 
+// Whether a target has been told that a drag entered, and not yet that it left or dropped.
 pub spec fn Session.is_over(self, target: Text) -> Bool {
-  @drag is some(drag) and drag.hover.entered.has(target)
+  (@drag is some(drag) and drag.hover.entered.has(target))
+    or (@untold is some(untold) and untold.entered.has(target))
 }
 
 internal spec fn Session.held(self) -> Payload? { @drag?.payload }

@@ -1,5 +1,6 @@
 import dragdrop { Feedback, Item, Keys, Options, Payload, Point, Scene, Session }
-import ./board { card, hover, list, picked_up }
+import tasks
+import ./board { card, hover, list, picked_up, requests_in }
 import ./desktop {
   dragging, file, folder, from_disk, on_bin, on_label, on_photos, on_trips, on_window, outside,
   point_at, span,
@@ -67,11 +68,33 @@ test "targets are left when the drag is canceled, is replaced, or loses its scen
   expect session.feedback().highlight is none and session.cancel() == []
 }
 
-test "a payload with a repeated id is refused, and the drag before it goes on" {
+test "a payload with a repeated id is refused, and the drag before it ends" {
   var session = dragging([file("a")])
   _ = point_at(edit session, on_photos)
   expect session.start(from_disk([file("b"), file("c"), file("b")])) fails :duplicate_item("b")
-  expect session.feedback().highlight == "photos"
+  expect session.feedback() == Feedback { badge: :hidden } and session.wake_at() is none
+}
+
+test "after any refusals, the next call tells the earlier drag's targets, once, and opens nothing" {
+  var session = dragging([file("moving")])
+  _ = point_at(edit session, on_bin)
+  requests = requests_in(session.drop())
+  _ = session.start(from_disk([file("a")]))
+  _ = point_at(edit session, on_photos)
+
+  items: List<Item> =
+    each([file("b"), file("b")], [file("moving")], [Item { ..file("b"), own_targets: ["bin"] }])
+  for _ in 0..each(1, 2) { expect session.start(from_disk(items)) fails _ }
+  _ = tasks.sleep(1s)
+  notices = match each(0..4) {
+    0 => point_at(edit session, on_photos)
+    1 => session.drop()
+    2 => session.cancel()
+    else => session.start(from_disk([file("b")]))
+  }
+
+  expect notices == [:left("photos"), :left("window")] and session.cancel() == []
+  expect session.confirm(requests[0]).first() == :remove("disk", "moving")
 }
 
 test "letting go after a refused pick-up doesn't drop the drag before it" {

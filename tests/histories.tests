@@ -55,7 +55,7 @@ fn Model.move_over(edit self, path: [Text], winner: Text? = none) -> List<Notice
 }
 
 fn Model.drop(edit self) -> List<Notice> {
-  payload = @held.take() else return []
+  payload = @held.take() else return @move_over([])
   winner = copy @over.last_where(id => id != "label" and (id != "bin" or @effect == :move))
   target = winner else return @move_over([])
   @dropped.push(payload)
@@ -108,6 +108,8 @@ fn payload_of(source: Source, selection: Selection) -> Payload {
 fn start_both(edit session: Session, edit model: Model, payload: Payload) {
   if payload.items.first_where(item => model.is_moving(payload.source, item.id)) is some(item) {
     expect session.start(payload) fails :still_moving(item.id)
+    expect session.feedback().badge == :hidden
+    model.held = none
     return
   }
 
