@@ -82,3 +82,21 @@ test "a home opens after a pause" {
   _ = tasks.sleep(700ms)
   expect hover(edit session, path) == [:open("todo")]
 }
+
+test "a card can't be picked up from its new place until it has been confirmed there" {
+  var session = picked_up("todo", [card("milk")])
+  _ = hover(edit session, [list("done")])
+  requests = requests_in(session.drop())
+
+  from_done = Payload { source: "done", items: [card("milk")] }
+  expect session.start(from_done) fails :still_moving("milk")
+  expect session.start(Payload {
+    source: "search",
+    items: [card_in("done", "milk")],
+  }) fails :still_moving("milk")
+
+  expect session.start(Payload { source: "later", items: [card("milk")] }) == []
+
+  _ = session.confirm(requests[0])
+  expect session.start(from_done) == []
+}
