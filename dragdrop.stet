@@ -233,6 +233,19 @@ pub fn Session.drop(edit self) -> List<Notice> {
     }
   }
 
+  // Nothing is taken from where it's still arriving, or two receipts could remove both copies.
+  claim if old @drag is some(drag) {
+    every request: Request, earlier: Request {
+      if result.has(:fetch(request)) and (old self).awaits(earlier) and earlier.effect == :move {
+        every item in drag.payload.items {
+          if item.id == request.item and item.id == earlier.item {
+            earlier.target != request.source and not item.homes.has(earlier.target)
+          }
+        }
+      }
+    }
+  }
+
   claim does_as_shown(fetches(result), (old self).feedback())
   claim if old @drag is some(drag) {
     every id: Text {

@@ -18,6 +18,8 @@ type Board {
   // Each card that's showing, with its list.
   cards: List<(Text, Text)> = [("milk", "todo"), ("eggs", "todo")],
   waiting: List<Request> = [],
+  // The requests whose cards have been put in their new lists.
+  stored: Set<Request> = Set(),
   session: Session = Session.new(),
 }
 
@@ -50,16 +52,25 @@ fn Board.drag(edit self, chosen: [Card], from: Column, onto: Column, part: Part)
   @deliver(@session.drop())
 }
 
+// A card shows in its new list, and can be dragged from there, as soon as it's stored.
+fn Board.store(edit self, request: Request) {
+  if @stored.add(request) { @cards.push_unique((request.item, list_of(request.target))) }
+}
+
 fn Board.answer(edit self, at: Int, has_room: Bool) {
   request = @waiting.remove(at)
-  if has_room { @cards.push_unique((request.item, list_of(request.target))) }
-  @deliver(if has_room { @session.confirm(request) } else { @session.decline(request) })
+  if has_room { @store(request) }
+  @deliver(if @stored.has(request) { @session.confirm(request) } else { @session.decline(request) })
 }
 
 // A position, which wraps around in a shorter list.
 type Pick = Int where 0 <= it <= 3
 
-type Step = drag(List<Card>, from: Column, onto: Column, Part) | confirm(Pick) | decline(Pick)
+type Step =
+  | drag(List<Card>, from: Column, onto: Column, Part)
+  | store(Pick)
+  | confirm(Pick)
+  | decline(Pick)
 
 test "after any series of moves, each card is in one list" (naming: Naming, steps: List<Step>) {
   var board = Board { naming }
@@ -67,6 +78,7 @@ test "after any series of moves, each card is in one list" (naming: Naming, step
     match step {
       :drag(chosen, from, onto, part) => board.drag(chosen, from, onto, part)
       _ if board.waiting.is_empty() => {}
+      :store(pick) => board.store(board.waiting[pick % board.waiting.size])
       :confirm(pick) => board.answer(pick % board.waiting.size, has_room: true)
       :decline(pick) => board.answer(pick % board.waiting.size, has_room: false)
     }
