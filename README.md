@@ -56,12 +56,14 @@ open. Requests can be answered in any order, even during later drags. They never
 `finished` follows the last answer.
 
 `start` fails if two items share an id, or an earlier drop is still moving one of them or putting
-something in it. An earlier drag that was still going ends all the same: the badge is hidden at
-once, and its targets get their `left` from the next `update`, `drop`, `cancel` or successful
-`start`. Transfers under way aren't touched.
+something in it. An item is still moving while an unanswered move is taking its id from its source,
+or from any source to one of its homes. After any refusal, an earlier drag has ended: the badge is
+hidden at once, and its targets get their `left` from the next `update`, `drop`, `cancel` or
+successful `start`. Transfers under way aren't touched.
 
 **Confirming a move says that the original can go.** So `decline` if the original has changed since
-it was fetched. Don't let the user drag an item from its new place until you have confirmed it.
+it was fetched. An item that gets a new id on arrival can't be recognized as still moving, so don't
+let the user drag such an item from its new place until you have confirmed it.
 
 **An item is never moved to one of its homes,** the targets where it already lives. The target that
 has the source's id is a home of every item. List any others in the item's `homes`, such as its
@@ -120,7 +122,8 @@ of items times the number of formats that the target lists.
 - Only `confirm` tells a source to remove anything. After any series of calls, it does so exactly
   when its request is a move that the session made, and that wasn't already answered or abandoned.
   It removes that one item.
-- A session never has two moves of the same item waiting for an answer.
+- A session never has two moves of the same id from the same source waiting for an answer. Nor does
+  it fetch an item while an unanswered move is taking that id to one of the item's homes.
 - No unfinished transfer moves a folder while another is putting something in it, at any depth. That
   goes by the folder's `own_targets`, and by how the targets were nested at the drop.
 - A transfer gets one `finished`, from the call that leaves none of its requests waiting.

@@ -112,10 +112,14 @@ pub fn Session.start(edit self, take payload: Payload) -> List<Notice> fails Sta
 
   check_ids(payload.items)
 
-  // Two moves of one item would leave it in two places, and remove it twice.
+  // Two moves of one item would leave it in two places and remove it twice. If the second took it
+  // back from its new place, they would remove it from both.
   moving = @transfers.moving_from(payload.source)
-  if payload.items.first_where(item => moving.has(item.id)) is some(item) {
-    fail :still_moving(item.id)
+  arrivals = @transfers.arrivals()
+  for item in payload.items {
+    is_arriving = arrivals.has((item.id, payload.source))
+      or item.homes.any(home => arrivals.has((item.id, home)))
+    if moving.has(item.id) or is_arriving { fail :still_moving(item.id) }
   }
 
   // A folder could be fetched without what's on its way there, and then be removed with it.
@@ -334,7 +338,11 @@ pub spec fn Session.awaits(self, request: Request) -> Bool { @transfers.awaits(r
 pub spec fn Session.has_numbered(self, transfer: Int) -> Bool { transfer < @transfers.next_number }
 
 spec fn Session.is_moving_any(self, payload: Payload) -> Bool {
-  any item in payload.items { @transfers.is_moving(payload.source, item.id) }
+  any item in payload.items {
+    @transfers.is_moving(payload.source, item.id)
+      or @transfers.is_arriving(item.id, payload.source)
+      or any home in item.homes { @transfers.is_arriving(item.id, home) }
+  }
 }
 
 spec fn Session.is_filling_any(self, payload: Payload) -> Bool {

@@ -38,14 +38,21 @@ fn main() {
 
   lap(edit since, "move within a target", calls: 100)
 
+  notices = session.drop()
+  lap(edit since, "drop")
+
+  others = List.filled_by(count, at => Item { id: "file {at}", offers: files, homes: ["folder 0"] })
+  _ = session.start(Payload { source: "camera", items: others })
+  lap(edit since, "pick up more while those are on their way")
+
   var removed = 0
-  for notice in session.drop() {
+  for notice in notices {
     if notice is :fetch(request) {
       removed += session.confirm(request).count(reply => reply is :remove(_, _))
     }
   }
 
-  lap(edit since, "drop, confirm and remove {removed}")
+  lap(edit since, "confirm and remove {removed}")
   reach_converter()
 }
 

@@ -53,6 +53,17 @@ spec fn Transfer.is_moving(self, source: Str, item: Text) -> Bool {
   }
 }
 
+// Whether an unanswered move, from any source, is taking an item of this id to the target.
+pub spec fn Transfers.is_arriving(self, item: Text, target: Text) -> Bool {
+  any _, transfer in @open { transfer.is_arriving(item, target) }
+}
+
+spec fn Transfer.is_arriving(self, item: Text, target: Text) -> Bool {
+  any request in @awaited {
+    request.effect == :move and request.item == item and request.target == target
+  }
+}
+
 spec fn move_same_item(one: Request, other: Request) -> Bool {
   one.effect == :move
     and other.effect == :move
@@ -91,6 +102,31 @@ fn Transfer.moving_from(self, source: Str) -> List<Text> {
   @awaited.keys()
     .filter(request => request.effect == :move and request.source == source)
     .map(request => request.item)
+}
+
+// The item and the target of each move that hasn't been answered yet.
+pub fn Transfers.arrivals(self) -> Set<(Text, Text)> {
+  claim every item: Text, target: Text { result.has((item, target)) == @is_arriving(item, target) }
+
+  var pairs = Set<(Text, Text)>()
+  for _, transfer in @open {
+    invariant every item: Text, target: Text {
+      pairs.has((item, target))
+        == any number, seen in @open { not _rest.has(number) and seen.is_arriving(item, target) }
+    }
+
+    pairs.extend(transfer.arrivals())
+  }
+
+  pairs
+}
+
+fn Transfer.arrivals(self) -> List<(Text, Text)> {
+  claim every item: Text, target: Text { result.has((item, target)) == @is_arriving(item, target) }
+
+  @awaited.keys()
+    .filter(request => request.effect == :move)
+    .map(request => (request.item, request.target))
 }
 
 // Returns a fetch for each of the plan's deliveries.

@@ -9,5 +9,5 @@ trap 'rm -rf "$folder"' EXIT
 stet build bench/main.stet -o "$folder/bench"
 timeout 30 "$folder/bench" > "$folder/report"
 cat "$folder/report"
-grep -q '^drop, confirm and remove 100000:' "$folder/report"
+grep -q '^confirm and remove 100000:' "$folder/report"
 grep -q '^match 10,000 items with 1,000 formats, allowed(.*move, .*10000, .*10000):' "$folder/report"

@@ -1,10 +1,11 @@
 // Makes generated series of calls, with several transfers in flight, and compares every notice and
 // its order with a model that keeps all that has happened.
 
-import dragdrop { Effect, Keys, Notice, Outcome, Payload, Request, Session }
+import dragdrop { Effect, Item, Keys, Notice, Outcome, Payload, Request, Session }
 import ./desktop { file, on_bin, on_label, on_trips, outside, point_at }
 
-type Source = disk | camera
+// The last is a target too.
+type Source = disk | camera | trips
 
 table Selection | items: Str {
   one           | "a"
@@ -43,8 +44,12 @@ type Model {
 
 fn Model.waiting(self) -> List<Request> { @asked.filter(request => not @answers.has(request)) }
 
-fn Model.is_moving(self, source: Str, item: Str) -> Bool {
-  @waiting().any(each => each.effect == :move and each.source == source and each.item == item)
+fn homes_of(item: Item, source: Text) -> List<Text> { item.homes + [source] }
+
+fn Model.is_moving(self, source: Text, item: Item) -> Bool {
+  @waiting()
+    .filter(each => each.effect == :move and each.item == item.id)
+    .any(each => each.source == source or homes_of(item, source).has(each.target))
 }
 
 fn Model.move_over(edit self, path: [Text], winner: Text? = none) -> List<Notice> {
@@ -58,8 +63,13 @@ fn Model.drop(edit self) -> List<Notice> {
   payload = @held.take() else return @move_over([])
   winner = copy @over.last_where(id => id != "label" and (id != "bin" or @effect == :move))
   target = winner else return @move_over([])
+  sent = payload.items
+    .filter(item => item.id != "f")
+    .filter(item => @effect != :move or not homes_of(item, payload.source).has(target))
+  if sent.is_empty() { return @move_over([]) }
+
   @dropped.push(payload)
-  requests = payload.items.filter(item => item.id != "f").map(item => Request {
+  requests = sent.map(item => Request {
     transfer: @dropped.size,
     source: payload.source,
     item: item.id,
@@ -99,14 +109,19 @@ fn Model.outcome(self, transfer: Int) -> Outcome {
   Outcome { transfer, source: payload.source, received, left_behind }
 }
 
-// No target can take "f".
+// No target can take "f". The camera's "a" and "c" are shown in the window.
 fn payload_of(source: Source, selection: Selection) -> Payload {
-  items = selection.items.words().map(id => if id == "f" { file(id, []) } else { file(id) })
+  items = selection.items.words().map(id => match id {
+    "f" => file(id, [])
+    "a" | "c" if source == :camera => Item { ..file(id), homes: ["window"] }
+    else => file(id)
+  })
+
   Payload { source: source.name, items }
 }
 
 fn start_both(edit session: Session, edit model: Model, payload: Payload) {
-  if payload.items.first_where(item => model.is_moving(payload.source, item.id)) is some(item) {
+  if payload.items.first_where(item => model.is_moving(payload.source, item)) is some(item) {
     expect session.start(payload) fails :still_moving(item.id)
     expect session.feedback().badge == :hidden
     model.held = none

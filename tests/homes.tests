@@ -100,3 +100,12 @@ test "a card can't be picked up from its new place until it has been confirmed t
   _ = session.confirm(requests[0])
   expect session.start(from_done) == []
 }
+
+test "a card is free once its own move is answered, and a copy never holds it" {
+  var session = picked_up("todo", [card("milk"), card("eggs")])
+  is_copy = each(false, true)
+  _ = hover(edit session, [list("done")], Keys { control: is_copy })
+  requests = requests_in(session.drop())
+  if not is_copy { _ = session.decline(requests[0]) }
+  expect session.start(Payload { source: "done", items: [card("milk")] }) == []
+}
