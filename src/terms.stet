@@ -6,10 +6,15 @@ pub type Effect = copy | move | link
 // can offer a lossy one, such as a card's title, for copying but not for moving.
 pub data Terms { format: Text, effects: List<Effect> }
 
+const blanks = ascii_set(" \t")
+
 // Whether a target's pattern covers a format that a source offers. Case is ignored, "image/*" and
 // "*/*" are wildcards, and a pattern with no parameters covers a format with any.
 pub fn covers(pattern: Str, format: Str) -> Bool {
-  claim result == (pattern == "*/*" or is_same(pattern, format) or is_named(format, pattern))
+  claim result
+    == (pattern == "*/*"
+      or is_same(unspaced(pattern), unspaced(format))
+      or is_named(format, pattern))
 
   if pattern == "*/*" or pattern.equals_no_case_ascii(format) { return true }
 
@@ -24,6 +29,14 @@ spec fn is_named(format: [u8], pattern: [u8]) -> Bool {
   name = format[..format.find(';') else format.size].trim()
   if not pattern.ends_with("/*") { return is_same(pattern, name) }
   name.find('/') is some(slash) and is_same(pattern[..pattern.size - 2], name[..slash])
+}
+
+// A name without the spaces and tabs on either side of each `;`.
+spec fn unspaced(name: [u8]) -> [u8] {
+  decreases name.size
+
+  at = name.find(';') else return name
+  name[..at].trim_end_chars(blanks) + [';'] + unspaced(name[at + 1..].trim_start_chars(blanks))
 }
 
 spec fn is_same(a: [u8], b: [u8]) -> Bool { a.equals_no_case_ascii(b) }

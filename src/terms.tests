@@ -32,3 +32,27 @@ test "names that only begin or end alike don't match" {
 test "a slash in a parameter doesn't put a format in a family" {
   expect not covers(each("card/*", "card;from=a/*"), "card;from=a/b")
 }
+
+fn without_spacing(name: Str) -> Text {
+  var left: Text = name
+  for _ in 0..name.size {
+    for spaced in [" ;", "\t;", "; ", ";\t"] { left = left.replace(spaced, ";") }
+  }
+
+  left
+}
+
+test "of all short names with parameters, just those match that differ by spacing at a semicolon" {
+  var names: List<Text> = [""]
+  for _ in 0..4 {
+    names = [""] + names.flat_map(name => ["a", ";", " ", "\t", "\n"].map(end => name + end))
+  }
+
+  tight = names.map(name => without_spacing(name))
+  for i, pattern in names {
+    if not pattern.has(';') { continue }
+    for j, format in names {
+      expect (pattern, format, covers(pattern, format)) == (pattern, format, tight[i] == tight[j])
+    }
+  }
+}
