@@ -1,9 +1,7 @@
 # Notes
 
 ## Open questions for the owner
-- **Should a format's parameters be parsed?** Here they aren't. `text/plain;charset=utf-8` doesn't
-  match the same name with a space after the `;`, and `text/*;charset=utf-8` covers no real format.
-  The target then gets a later choice of format, or is unwilling.
+None.
 
 ## Rules that must always hold
 1. My drop goes to the innermost target under the pointer that is willing to take it, or nowhere if
@@ -31,7 +29,6 @@
 - A container opens even if it refuses the payload, and only once until the drag leaves it. Closing
   it again is up to the program.
 - Drift is measured in a straight line from where the pause began. Pressing a key doesn't end a pause.
-- If a target names a format's parameters, the source has to spell them the same way, apart from case.
 - An item that's still being copied or linked can be picked up again, and can take drops.
 - A target that can take only some of the items is willing, unless it sets `needs_all`. The rest
   stay with the source.

@@ -83,7 +83,10 @@ the item is being dragged, or until a transfer that moves it has finished.
   most items, with ties going by the target's order.
 - **Format.** For each item, the target's first choice among those that both sides allow with that
   effect. A target may accept `image/*` or `*/*`, and then the source's order decides. Case is
-  ignored, and `text/plain` covers `text/plain;charset=utf-8`.
+  ignored, as are spaces and tabs next to a `;`, and `text/plain` covers `text/plain;charset=utf-8`.
+  Nothing else about parameters is parsed. If a target names any, the source needs the same ones, in
+  the same order and with the same quotes, and `text/*;charset=utf-8` isn't a wildcard. A request
+  has the source's own spelling.
 - **Homes.** The target and the effect are chosen from all the items. A move then leaves behind
   those that have this target as a home. If no item is left to move, the badge refuses and letting
   go is a cancel. Homes make no difference to copying, linking, entering or opening.
