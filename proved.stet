@@ -52,8 +52,7 @@ pub fn only_a_first_receipt_removes(options: Options, calls: [Call], request: Re
   is_removed == (request.effect == :move and was_asked and not was_settled)
 }
 
-// Letting go only fetches items of the payload that `start` was last given, even if it refused
-// that.
+// Letting go only fetches items of the last payload that `start` was given, accepted or not.
 pub fn only_the_last_pick_up_drops(
   options: Options,
   earlier: [Call],

@@ -8,6 +8,8 @@ pub data Terms { format: Text, effects: List<Effect> }
 
 const blanks = ascii_set(" \t")
 
+claim every byte: u8 { blanks.has(byte) == (byte is ' ' | '\t') }
+
 // Whether a target's pattern covers a format that a source offers. Case is ignored, and so are
 // spaces and tabs next to a `;`. "image/*" and "*/*" are wildcards, and a pattern with no
 // parameters covers a format with any.
