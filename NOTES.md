@@ -1,7 +1,14 @@
 # Notes
 
 ## Open questions for the owner
-None.
+- **Should a list that reorders be kept from the drag straight back?** Its source has another id, so
+  its target isn't a home, and `start` can't tell that a card is still arriving there. Dragging that
+  card back before its receipt removes it from both lists. Here the program has to name the target
+  as the card's home until it has confirmed it, as README.md says.
+- **May an item be moved to a list that the same id is leaving?** With `milk` in both `todo` and
+  `done`, I move it from `todo` to `later`, and before that receipt from `done` to `todo`. If `todo`
+  keeps one card for each id, the first receipt removes the one that has just arrived. Here that
+  counts as an edited original, which the program has to notice.
 
 ## Rules that must always hold
 1. My drop goes to the innermost target under the pointer that is willing to take it, or nowhere if

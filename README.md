@@ -61,15 +61,16 @@ or from any source to one of its homes. After any refusal, an earlier drag has e
 hidden at once, and its targets get their `left` from the next `update`, `drop`, `cancel` or
 successful `start`. Transfers under way aren't touched.
 
-**Confirming a move says that the original can go.** So `decline` if the original has changed since
-it was fetched. An item that gets a new id on arrival can't be recognized as still moving, so don't
-let the user drag such an item from its new place until you have confirmed it.
+**Confirming a move says that the original can go.** So `decline` if the original has been changed
+or replaced since it was fetched. An item that gets a new id on arrival can't be recognized as still
+moving, so don't let the user drag such an item from its new place until you have confirmed it.
 
 **An item is never moved to one of its homes,** the targets where it already lives. The target that
 has the source's id is a home of every item. List any others in the item's `homes`, such as its
 folder's window and that folder's entry in a sidebar. A target inside a home isn't thereby a home.
 A list that reorders its cards, by taking the drop and declining it, has to give its source an id
-other than its target's, and leave that target out of `homes`.
+other than its target's. It should name that target in `homes` only for a card that it has stored
+but not yet confirmed, so that the card can't be dragged straight back.
 
 If an item is itself a target, as a folder is, list that target in the item's `own_targets`, along
 with any of its contents that are shown elsewhere in the scene. No drag reaches those targets while
@@ -89,7 +90,7 @@ the item is being dragged, or until a transfer that moves it has finished.
   has the source's own spelling.
 - **Homes.** The target and the effect are chosen from all the items. A move then leaves behind
   those that have this target as a home. If no item is left to move, the badge refuses and letting
-  go is a cancel. Homes make no difference to copying, linking, entering or opening.
+  go is a cancel. A home takes copies and links, and is entered and opened, like any other target.
 - **Opening.** The innermost target with `opens: true` is told to open once the pointer has stayed
   within 4 units of one spot on it for 700 ms. `Session.new(Options { … })` can change both.
 
