@@ -1,28 +1,30 @@
 # Notes
 
 ## Open questions for the owner
-- **Should a list that reorders be kept from the drag straight back?** Its source has another id, so
-  its target isn't a home, and `start` can't tell that a card is still arriving there. Dragging that
-  card back before its receipt removes it from both lists. Here the program has to name the target
-  as the card's home until it has confirmed it, as README.md says.
-- **May an item be moved to a list that the same id is leaving?** With `milk` in both `todo` and
-  `done`, I move it from `todo` to `later`, and before that receipt from `done` to `todo`. If `todo`
-  keeps one card for each id, the first receipt removes the one that has just arrived. Here that
-  counts as an edited original, which the program has to notice.
+- **Should a fetched item whose id was already a row ever count as arrived?** By the ticket it
+  doesn't, so the rest of its drop can't keep their order around it. If `done` has `milk`, and I
+  drop `x`, `milk`, `y` there and store them in that order, replacing the old `milk`, I get `x`, `y`,
+  `milk`. Here replacing that row counts as another change to the list, and README.md gives the limit.
+- **Does a row that the drop itself reordered still count as following the place?** Here it doesn't,
+  since the drop put it ahead of the place. With `a`, `c`, `b`, I reorder `c` and fetch `x` before
+  `a`. If `a` is then deleted, `x` goes before `b`, and so still comes after `c`.
 
 ## Rules that must always hold
 1. My drop goes to the innermost target under the pointer that is willing to take it, or nowhere if
-   it would only move items that already live there.
+   it would only move items that already live there, and change no list's order.
 2. Each item travels in a format, and with an effect, that both its source and the target allow. If
    my keys ask for an effect, I get that one or no drop.
 3. An original is removed if I moved it and its receipt was confirmed, once, and never otherwise.
 4. Every target that is told that my drag entered is later told, once, that it left or dropped.
-5. Letting go does what the badge and the highlight showed.
+5. Letting go does what the badge, the highlight and the line showed.
 6. A folder that I drag never lands in itself, or in anything inside it.
 7. A container opens only after I have paused over it.
 8. What I drop into a folder is never lost because I also moved that folder.
-9. An item is never moved to one of its homes.
+9. An item is never moved to one of its homes. One that's reordered there is never fetched or removed.
 10. Letting go never drops anything but what I last tried to pick up.
+11. Reordering never loses or repeats an item, and the other rows keep their order.
+12. If nothing else changes the list, what I drop lands together where the line showed, and fetched
+    items keep the payload's order however they arrive.
 
 ## Other rules
 - Every target under the pointer is told that the drag entered, even one that's unwilling.
@@ -32,7 +34,13 @@
 - A drop uses the latest update, and doesn't look at the keys or the scene again.
 - Over a folder that's being dragged or moved, the whole payload goes to the targets around it.
 - A target's bounds include its left and top edges, and not its right and bottom ones.
-- A scene refuses a repeated id, or a parent that hasn't been added yet.
+- A scene refuses a repeated id, a parent that hasn't been added yet, or a list with two rows of one id.
+- A list's order is the one that its rows were given in, wherever their bounds are. Rows outside the
+  list's bounds count too, so the line may be outside them.
+- A drop that fetches something gives its `reorder` even if those rows stay where they are.
+- A drop that only reorders uses up no transfer number.
+- Whether an item has arrived goes by the rows alone, even if its request was declined. If the
+  present rows repeat an id, the first one counts.
 - A container opens even if it refuses the payload, and only once until the drag leaves it. Closing
   it again is up to the program.
 - Drift is measured in a straight line from where the pause began. Pressing a key doesn't end a pause.
@@ -41,7 +49,8 @@
   stay with the source.
 - If the keys ask for an effect that the innermost target doesn't allow, one around it may win.
 - A receipt after a decline or an abandon is ignored, so the source keeps its original.
-- The program has to notice that an original was edited after it was fetched, and decline.
+- The program has to notice that an original was edited after it was fetched, and decline. That
+  includes an item that's moved to a list that the same id is leaving.
 - A folder is tied up until its whole transfer has finished. One that's being moved takes no drops,
   and one that's being filled can't be picked up, even to copy it.
 - A session can be copied, though README.md warns against it, since each copy removes the same item.
