@@ -14,6 +14,7 @@ import ./src/keys
 import ./src/notice { entries, exits, fetches }
 import ./src/opener { Opener, Pause }
 import ./src/payload { check_ids, has_distinct_ids }
+import ./src/rows
 import ./src/scene
 import ./src/target
 import ./src/terms
@@ -21,16 +22,19 @@ import ./src/transfers { Transfers, keeps_routes, only_finishes, removes_just, r
 
 pub type Convention = keys.Convention
 pub type Delay = opener.Delay
+pub type Direction = rows.Direction
 pub type Distance = opener.Distance
 pub type Effect = terms.Effect
 pub type Item = payload.Item
 pub type Keys = keys.Keys
+pub type Layout = rows.Layout
 pub type Notice = notice.Notice
 pub type Outcome = notice.Outcome
 pub type Payload = payload.Payload
 pub type Point = scene.Point
 pub type Rect = scene.Rect
 pub type Request = notice.Request
+pub type Row = rows.Row
 pub type Scene = scene.Scene
 pub type SceneError = scene.SceneError
 pub type StartError = payload.StartError

@@ -1,5 +1,6 @@
 // Where the targets are, and which of them are under a point.
 
+import ./rows { Layout, RowList }
 import ./target { Target }
 
 pub data Point { x: F64, y: F64 }
@@ -12,13 +13,14 @@ fn Rect.contains(self, point: Point) -> Bool {
   @x <= point.x < @x + @width and @y <= point.y < @y + @height
 }
 
-pub type SceneError = duplicate_target(Text) | unknown_parent(Text)
+pub type SceneError = duplicate_target(Text) | unknown_parent(Text) | duplicate_row(Text)
 
 pub SceneError is Shown {
   fn text(self) -> Text {
     match self {
       :duplicate_target(id) => "the scene already has a target called {id}"
       :unknown_parent(id) => "the scene has no target called {id} to put another in"
+      :duplicate_row(id) => "the list has two rows called {id}"
     }
   }
 }
@@ -52,9 +54,10 @@ pub type Scene {
     every child in node.children { parent < child < @nodes.size }
   }
 
-type Node { target: Target, bounds: Rect, children: List<Size> = [] }
+// A list is frozen, so that a drag can keep its rows without copying them at each update.
+type Node { target: Target, bounds: Rect, list: Frozen<RowList>?, children: List<Size> = [] }
 
-data Placement { target: Target, bounds: Rect, inside: Text? }
+data Placement { target: Target, bounds: Rect, inside: Text?, list: Layout? }
 
 pub fn Scene.new() -> Scene {
   claim result.added.is_empty()
@@ -63,19 +66,29 @@ pub fn Scene.new() -> Scene {
 }
 
 // Adds a target in front of its siblings. All bounds use the pointer's coordinates, and a target is
-// clipped to the one that it's inside.
-pub fn Scene.add(edit self, take target: Target, bounds: Rect, inside: Str? = none)
-    fails SceneError {
+// clipped to the one that it's inside. With `list`, the target is a list of those rows.
+pub fn Scene.add(
+  edit self,
+  take target: Target,
+  bounds: Rect,
+  inside: Str? = none,
+  take list: Layout? = none,
+) fails SceneError {
   claim succeeds
     == (not (old self).has(old target.id) and if inside is some(id) { (old self).has(id) })
   claim if succeeds {
-    identical(@added, old @added + [Placement { target: old target, bounds, inside }])
+    identical(
+      @added,
+      old @added + [Placement { target: old target, bounds, inside, list: old list }],
+    )
   }
 
   claim if fails { identical(self, old self) }
 
   if @positions.has(target.id) { fail :duplicate_target(target.id) }
 
+  spec placement = Placement { target, bounds, inside, list }
+  row_list = if take list is some(layout) { Frozen.of(RowList.new(layout, bounds)) } else { none }
   position = @nodes.size
   if inside is some(id) {
     parent = @positions.get(id) else fail :unknown_parent(id)
@@ -85,8 +98,13 @@ pub fn Scene.add(edit self, take target: Target, bounds: Rect, inside: Str? = no
   }
 
   @positions[target.id] = position
-  @added = proof_only(@added + [Placement { target, bounds, inside }])
-  @nodes.push(Node { target, bounds })
+  @added = proof_only(@added + [placement])
+  @nodes.push(Node { target, bounds, list: row_list })
+}
+
+// A target's rows, if it's a list.
+internal fn Scene.list_of(self, target: Text) -> Frozen<RowList>? {
+  @nodes[try @positions.get(target)].list
 }
 
 // The targets under a point, from the outermost inward. A target hides the siblings behind it.

@@ -1,3 +1,5 @@
+import ./rows { Row }
+
 fn span(from: F64, to: F64) -> Rect { Rect { x: from, y: 0.0, width: to - from, height: 10.0 } }
 
 fn Scene.ids_at(self, x: F64, y: F64 = 5.0) -> Text {
@@ -64,4 +66,27 @@ test "targets nest to any depth" {
   }
 
   expect scene.targets_at(Point { x: 0.0, y: 0.0 }).size == 20_000
+}
+
+fn layout_of(ids: Str) -> Layout {
+  Layout { direction: :down, rows: ids.words().map(id => Row { id, bounds: span(0.0, 100.0) }) }
+}
+
+test "a list with two rows of one id is refused, and leaves the scene as it was" {
+  var scene = window_with_list()
+  todo = Target { id: "todo" }
+  inside: Str? = each(none, "window")
+  expect scene.add(todo, span(0.0, 100.0), inside, layout_of("a b a")) fails :duplicate_row("a")
+  expect scene.ids_at(45.0) == "window list row" and scene.list_of("todo") is none
+
+  scene.add(todo, span(0.0, 100.0), inside, layout_of("a b"))
+  expect scene.list_of("todo")?.rows.size == 2
+}
+
+test "a row isn't a target, and may share its id with one or with another list's row" {
+  var scene = Scene.new()
+  scene.add(Target { id: "todo" }, span(0.0, 50.0), list: layout_of("milk done"))
+  scene.add(Target { id: "done" }, span(50.0, 100.0), list: layout_of("milk todo"))
+  expect scene.ids_at(5.0) == "todo" and scene.ids_at(55.0) == "done"
+  expect scene.add(Target { id: "a" }, span(0.0, 1.0), inside: "milk") fails :unknown_parent("milk")
 }
