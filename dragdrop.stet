@@ -31,6 +31,7 @@ pub type Layout = rows.Layout
 pub type Notice = notice.Notice
 pub type Outcome = notice.Outcome
 pub type Payload = payload.Payload
+pub type Place = rows.Place
 pub type Point = scene.Point
 pub type Rect = scene.Rect
 pub type Request = notice.Request
@@ -58,6 +59,10 @@ pub data Feedback {
   highlight: Text? = none,
   // The container that will open if the pointer stays where it is.
   opening: Text? = none,
+  // Where the drop would go, if the highlighted target is a list.
+  place: Place? = none,
+  // Where to draw the line that shows it: a y in a list that runs down, and else an x.
+  line: F64? = none,
 }
 
 // Follows one pointer's drags, one after another. Keep it for as long as the program runs.
@@ -167,7 +172,7 @@ pub fn Session.update(
 
   edit drag = @drag else return @cancel()
   wanted = keys.wanted_effect(@options.convention)
-  var notices = drag.move_over(scene.targets_at(pointer), wanted, @transfers)
+  var notices = drag.move_over(scene, pointer, wanted, @transfers)
   if drag.opener.update(drag.path, pointer, now) is some(id) { notices.push(:open(id)) }
   notices
 }
@@ -195,7 +200,13 @@ pub fn Session.feedback(self) -> Feedback {
   opening = drag.opener.pause?.container
   plan = drag.plan else return Feedback { badge: :refused, opening }
   badge = Badge.allowed(plan.effect, plan.deliveries.size, drag.payload.items.size)
-  Feedback { badge, highlight: plan.target, opening }
+  Feedback {
+    badge,
+    highlight: plan.target,
+    opening,
+    place: drag.landing?.place(),
+    line: drag.landing?.line(),
+  }
 }
 
 // Ends the drag, if there is one, with no drop.
@@ -268,7 +279,7 @@ pub fn Session.drop(edit self) -> List<Notice> {
   drag = @drag.take() else return @cancel()
   plan = drag.plan else return drag.hover.end(winner: none)
   departures = drag.hover.end(winner: plan.target)
-  requests = @transfers.begin(drag.payload, plan, drag.route(plan))
+  requests = @transfers.begin(drag.payload, plan, drag.landing, drag.route(plan))
   prove fetches(departures).is_empty()
   prove fetches(departures + requests) == fetches(requests)
   departures + requests
@@ -363,6 +374,7 @@ spec fn Session.has_planned(self, request: Request) -> Bool {
     and request.source == drag.payload.source
     and request.target == plan.target
     and request.effect == plan.effect
+    and request.place == drag.landing?.place()
     and any each in plan.deliveries { each.item == request.item and each.format == request.format }
 }
 
@@ -370,7 +382,7 @@ spec fn does_as_shown(requests: [Request], shown: Feedback) -> Bool {
   :allowed(effect, taken, _) =
     shown.badge else return requests.is_empty() and shown.highlight is none
   0 < taken and taken == requests.size and every request in requests {
-    request.effect == effect and request.target == shown.highlight
+    request.effect == effect and request.target == shown.highlight and request.place == shown.place
   }
 }
 

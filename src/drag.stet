@@ -1,10 +1,12 @@
 // A payload that's being dragged: what it's over, and what dropping it there would do.
 
 import ./hover { Hover, reports_change }
+import ./landing { Landing }
 import ./negotiation { Plan, negotiate }
 import ./notice { Notice }
 import ./opener { Opener }
 import ./payload { Item, Payload }
+import ./scene { Point, Scene }
 import ./target { Target }
 import ./terms { Effect }
 import ./transfers { Route, Transfers }
@@ -16,6 +18,8 @@ pub type Drag {
   pub readonly path: List<Target> = [],
   pub readonly wanted: Effect? = none,
   pub readonly plan: Plan? = none,
+  // Where the drop would land, if the plan's target is a list.
+  pub readonly landing: Landing? = none,
   pub readonly hover: Hover = Hover.new(),
   pub opener: Opener,
 }
@@ -30,31 +34,40 @@ pub fn Drag.new(take payload: Payload, take opener: Opener) -> Drag {
   Drag { own_targets: own_targets_of(payload.items), payload, opener }
 }
 
-// `under_pointer` runs from the outermost target inward.
 pub fn Drag.move_over(
   edit self,
-  take under_pointer: List<Target>,
+  scene: Scene,
+  pointer: Point,
   wanted: Effect?,
   transfers: Transfers,
 ) -> List<Notice> {
-  claim is_reachable_part(@path, old under_pointer, @payload.items, transfers)
+  claim is_reachable_part(@path, scene.targets_at(pointer), @payload.items, transfers)
   claim @wanted == wanted and @payload == old @payload
   claim reports_change(result, old @hover.entered, @hover.entered)
   claim every notice in result { notice is :entered(_) | :left(_) }
 
   // What's dropped into a folder that's being moved would be removed along with it.
+  var under_pointer = scene.targets_at(pointer)
   barred = under_pointer.find_where(
     target => @own_targets.has(target.id) or transfers.is_leaving(target.id)
   )
   if barred is some(depth) { under_pointer.truncate(depth) }
 
   // Most movements change nothing, and negotiating looks at every item.
-  if under_pointer == @path and wanted == @wanted { return [] }
+  var notices = List<Notice>()
+  if under_pointer != @path or wanted != @wanted {
+    @path = under_pointer
+    @wanted = wanted
+    @plan = negotiate(@payload, @path, wanted)
+    notices = @hover.move_to(Set.of(@path.map(target => target.id)))
+  }
 
-  @path = under_pointer
-  @wanted = wanted
-  @plan = negotiate(@payload, @path, wanted)
-  @hover.move_to(Set.of(@path.map(target => target.id)))
+  @landing = if @plan is some(plan) { landing_for(plan, scene, pointer) } else { none }
+  notices
+}
+
+fn landing_for(plan: Plan, scene: Scene, pointer: Point) -> Landing? {
+  Landing.new(try scene.list_of(plan.target), pointer)
 }
 
 // The targets that a drop would involve.

@@ -1,5 +1,6 @@
 // What a session asks the program to pass on to sources and targets.
 
+import ./rows { Place }
 import ./terms { Effect }
 
 // Notices come in lists, and are meant to be delivered in order.
@@ -27,6 +28,8 @@ pub data Request {
   target: Text,
   format: Text,
   effect: Effect,
+  // Where the drop was, if the target is a list.
+  place: Place? = none,
 }
 
 // Each item of the payload is in one of the two lists, in the payload's order.

@@ -1,8 +1,10 @@
 // The drops whose data is still on its way, and the removals that wait for it.
 
+import ./landing { Landing }
 import ./negotiation { Plan, has_no_repeats }
 import ./notice { Notice, Outcome, Request, fetches, finishes }
 import ./payload { Payload }
+import ./rows { Place }
 
 // A number is never reused, so a late answer to one drop can't be taken for an answer to the next.
 pub type Transfers { open: Map<Int, Transfer> = Map(), pub readonly next_number: Int = 1 }
@@ -130,13 +132,19 @@ fn Transfer.arrivals(self) -> List<(Text, Text)> {
 }
 
 // Returns a fetch for each of the plan's deliveries.
-pub fn Transfers.begin(edit self, payload: Payload, plan: Plan, take route: Route) -> List<Notice> {
+pub fn Transfers.begin(
+  edit self,
+  payload: Payload,
+  plan: Plan,
+  landing: Landing?,
+  take route: Route,
+) -> List<Notice> {
   proved require not plan.deliveries.is_empty() and has_no_repeats(plan.deliveries)
   proved require every each in plan.deliveries { not @is_moving(payload.source, each.item) }
   proved require every id in route.leaving { not route.receiving.has(id) and not @is_receiving(id) }
   proved require every id in route.receiving { not @is_leaving(id) }
 
-  spec expected = requests_for(old @next_number, payload.source, plan)
+  spec expected = requests_for(old @next_number, payload.source, plan, landing?.place())
 
   claim every notice in result { notice is :fetch(_) }
   claim fetches(result) == expected
@@ -151,14 +159,14 @@ pub fn Transfers.begin(edit self, payload: Payload, plan: Plan, take route: Rout
       and @is_receiving(id) == ((old self).is_receiving(id) or (old route).receiving.has(id))
   }
 
-  requests = requests_for(@next_number, payload.source, plan)
+  requests = requests_for(@next_number, payload.source, plan, landing?.place())
   items = payload.items.map(item => item.id)
   @open[@next_number] = Transfer { source: payload.source, route, items, awaited: Set.of(requests) }
   @next_number += 1
   requests.map(request => Notice.fetch(request))
 }
 
-pub fn requests_for(transfer: Int, source: Str, plan: Plan) -> List<Request> {
+pub fn requests_for(transfer: Int, source: Str, plan: Plan, place: Place?) -> List<Request> {
   plan.deliveries.map(delivery => Request {
     transfer,
     source,
@@ -166,6 +174,7 @@ pub fn requests_for(transfer: Int, source: Str, plan: Plan) -> List<Request> {
     target: plan.target,
     format: delivery.format,
     effect: plan.effect,
+    place,
   })
 }
 

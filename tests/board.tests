@@ -1,6 +1,8 @@
 // Lists of cards for the tests to drag between. A list is both a source and a target.
 
-import dragdrop { Item, Keys, Notice, Payload, Point, Request, Scene, Session, Target, Terms }
+import dragdrop {
+  Item, Keys, Layout, Notice, Payload, Point, Rect, Request, Row, Scene, Session, Target, Terms,
+}
 import ./desktop { span }
 
 const cards: List<Terms> = [Terms { format: "card", effects: [:move, :copy] }]
@@ -23,6 +25,30 @@ pub fn hover(edit session: Session, path: [Target], keys: Keys = Keys {}) -> Lis
   }
 
   session.update(scene, Point { x: 0.0, y: 0.0 }, keys, Clock.monotonic())
+}
+
+pub const square = Rect { x: 0.0, y: 0.0, width: 400.0, height: 400.0 }
+
+pub fn ids(words: Str) -> List<Text> { words.words().map(word => "{word}") }
+
+// Rows that are 20 high, and run down from y = 0.
+pub fn column(words: Str) -> Layout {
+  var rows = List<Row>()
+  for at, id in ids(words) {
+    rows.push(Row { id, bounds: Rect { ..square, y: F64(at * 20), height: 20.0 } })
+  }
+
+  Layout { direction: :down, rows }
+}
+
+pub fn scene_with(id: Str, rows: Str) -> Scene {
+  var scene = Scene.new()
+  scene.add(list(id), square, list: column(rows))
+  scene
+}
+
+pub fn hover_at(edit session: Session, scene: Scene, y: F64, keys: Keys = Keys {}) {
+  _ = session.update(scene, Point { x: 1.0, y }, keys, Clock.monotonic())
 }
 
 pub fn requests_in(notices: [Notice]) -> List<Request> {
