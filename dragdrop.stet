@@ -50,7 +50,7 @@ pub data Options {
   pause_drift: Distance = 4.0,
 }
 
-// What to draw by the cursor. `taken` of the `offered` items would be transferred by a drop.
+// What to draw by the cursor. `taken` of the `offered` items would be fetched or reordered.
 pub type Badge = hidden | refused | allowed(effect: Effect, taken: Size, offered: Size)
 
 pub data Feedback {
@@ -198,8 +198,9 @@ pub fn Session.feedback(self) -> Feedback {
 
   drag = @drag else return Feedback { badge: :hidden }
   opening = drag.opener.pause?.container
-  plan = drag.plan else return Feedback { badge: :refused, opening }
-  badge = Badge.allowed(plan.effect, plan.deliveries.size, drag.payload.items.size)
+  plan = drag.plan() else return Feedback { badge: :refused, opening }
+  taken = plan.deliveries.size + (drag.landing?.reordered_count() else 0)
+  badge = Badge.allowed(plan.effect, taken, drag.payload.items.size)
   Feedback {
     badge,
     highlight: plan.target,
@@ -234,7 +235,9 @@ pub fn Session.drop(edit self) -> List<Notice> {
     @awaits(request) == ((old self).awaits(request) or result.has(:fetch(request)))
   }
 
-  claim every notice in result { notice is :left(_) | :dropped(_) | :fetch(_) }
+  claim every notice in result {
+    notice is :left(_) | :dropped(_) | :reorder(_, _, _) | :fetch(_)
+  }
 
   // No item is fetched twice.
   claim every i in 0..fetches(result).size {
@@ -277,12 +280,17 @@ pub fn Session.drop(edit self) -> List<Notice> {
   }
 
   drag = @drag.take() else return @cancel()
-  plan = drag.plan else return drag.hover.end(winner: none)
-  departures = drag.hover.end(winner: plan.target)
+  plan = drag.plan() else return drag.hover.end(winner: none)
+  var notices = drag.hover.end(winner: plan.target)
+  if drag.landing is some(landing) and landing.reordered_count() > 0 {
+    notices.push(:reorder(plan.target, landing.reordered(), landing.place()))
+  }
+
+  if plan.deliveries.is_empty() { return notices }
   requests = @transfers.begin(drag.payload, plan, drag.landing, drag.route(plan))
-  prove fetches(departures).is_empty()
-  prove fetches(departures + requests) == fetches(requests)
-  departures + requests
+  prove fetches(notices).is_empty()
+  prove fetches(notices + requests) == fetches(requests)
+  notices + requests
 }
 
 // Says that the target has safely stored a request's item. If it was moved, the source is now told
@@ -369,7 +377,7 @@ spec fn Session.is_filling_any(self, payload: Payload) -> Bool {
 // Whether this request is part of what has been negotiated for the drag.
 spec fn Session.has_planned(self, request: Request) -> Bool {
   @drag is some(drag)
-    and drag.plan is some(plan)
+    and drag.plan() is some(plan)
     and request.transfer == @transfers.next_number
     and request.source == drag.payload.source
     and request.target == plan.target

@@ -61,6 +61,7 @@ fn Board.deliver(edit self, notices: [Notice]) {
         Console.print("  opened {target}")
         @is_project_open = true
       }
+      :reorder(_, _, _) => {}  // None of these targets is a list.
       // allow(may-not-terminate): answering a request never leads to another fetch.
       :fetch(request) => @deliver(@receive(request))
       :remove(_, item) => @inbox.retain(card => card != item)

@@ -17,14 +17,15 @@ pub type Drag {
   // The targets that the drag is over, from the outermost inward.
   pub readonly path: List<Target> = [],
   pub readonly wanted: Effect? = none,
-  pub readonly plan: Plan? = none,
-  // Where the drop would land, if the plan's target is a list.
+  // What the innermost willing target would take, even if a drop there would change nothing.
+  pub readonly agreed: Plan? = none,
+  // Where the drop would land, if that target is a list and the drop would change it.
   pub readonly landing: Landing? = none,
   pub readonly hover: Hover = Hover.new(),
   pub opener: Opener,
 }
   // The plan is never out of date.
-  claim @plan == negotiate(@payload, @path, @wanted)
+  claim @agreed == negotiate(@payload, @path, @wanted)
   claim every id: Text {
     @hover.entered.has(id) == any target in @path { target.id == id }
   }
@@ -58,21 +59,28 @@ pub fn Drag.move_over(
   if under_pointer != @path or wanted != @wanted {
     @path = under_pointer
     @wanted = wanted
-    @plan = negotiate(@payload, @path, wanted)
+    @agreed = negotiate(@payload, @path, wanted)
     notices = @hover.move_to(Set.of(@path.map(target => target.id)))
   }
 
-  @landing = if @plan is some(plan) { landing_for(plan, scene, pointer) } else { none }
+  @landing = if @agreed is some(plan) { landing_for(plan, scene, pointer) } else { none }
   notices
 }
 
 fn landing_for(plan: Plan, scene: Scene, pointer: Point) -> Landing? {
-  Landing.new(try scene.list_of(plan.target), pointer)
+  landing = Landing.new(try scene.list_of(plan.target), pointer, plan.at_home)
+  if plan.deliveries.is_empty() and not landing.changes_order() { none } else { landing }
+}
+
+// What a drop would do, or none if it would be a cancel.
+pub fn Drag.plan(self) -> read Plan? {
+  plan = try @agreed
+  if plan.deliveries.is_empty() and @landing is none { none } else { plan }
 }
 
 // The targets that a drop would involve.
 pub fn Drag.route(self, plan: Plan) -> Route {
-  proved require @plan == plan
+  proved require @plan() == plan
   claim never panics
   claim every id: Text {
     result.leaving.has(id) == @would_move(id) and result.receiving.has(id) == @would_fill(id)
@@ -101,14 +109,14 @@ fn own_targets_of(items: [Item]) -> Set<Text> {
 
 // Whether a drop would move an item that this target stands for.
 pub spec fn Drag.would_move(self, id: Text) -> Bool {
-  @plan is some(plan) and plan.effect == :move and any item in @payload.items {
+  @plan() is some(plan) and plan.effect == :move and any item in @payload.items {
     item.own_targets.has(id) and any delivery in plan.deliveries { delivery.item == item.id }
   }
 }
 
-// Whether a drop would go to this target, or to one inside it.
+// Whether a drop would fetch something to this target, or to one inside it.
 pub spec fn Drag.would_fill(self, id: Text) -> Bool {
-  @plan is some(plan) and any depth in 0..@path.size {
+  @plan() is some(plan) and not plan.deliveries.is_empty() and any depth in 0..@path.size {
     @path[depth].id == id and every outer in 0..depth { @path[outer].id != plan.target }
   }
 }

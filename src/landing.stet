@@ -1,4 +1,4 @@
-// Where in a list a drop would land.
+// Where in a list a drop would land, and which of its rows that would reorder.
 
 import ./rows { Place, RowList }
 import ./scene { Point }
@@ -7,13 +7,50 @@ pub type Landing {
   pub readonly list: Frozen<RowList>,
   // How many rows come before the line.
   pub readonly gap: Size,
+  // For each row, whether it's being reordered.
+  is_lifted: List<Bool>,
 }
-  claim @gap <= @list.rows.size
+  claim @gap <= @list.rows.size and @is_lifted.size == @list.rows.size
 
-pub fn Landing.new(take list: Frozen<RowList>, pointer: Point) -> Landing {
-  Landing { gap: list.gap_at(pointer), list }
+// Those of the items `at_home` that are rows of the list are reordered.
+pub fn Landing.new(take list: Frozen<RowList>, pointer: Point, at_home: [Text]) -> Landing {
+  var is_lifted = List.filled(list.rows.size, false)
+  for id in at_home {
+    if list.position(id) is some(position) { is_lifted[position] = true }
+  }
+
+  Landing { gap: list.gap_at(pointer), list, is_lifted }
 }
 
 pub fn Landing.line(self) -> F64 { @list.line_at(@gap) }
 
-pub fn Landing.place(self) -> Place { Place.before_or_end(@list.rows.get(@gap)?.id) }
+// A row that's being reordered can't mark the place, since it doesn't stay where it is.
+pub fn Landing.place(self) -> Place {
+  for position in @gap..@is_lifted.size {
+    if not @is_lifted[position] { return :before(@list.rows[position].id) }
+  }
+
+  :end
+}
+
+pub fn Landing.reorders(self, item: Text) -> Bool {
+  @list.position(item) is some(position) and @is_lifted[position]
+}
+
+pub fn Landing.reordered_count(self) -> Size { @is_lifted.count(is_lifted => is_lifted) }
+
+// In the list's order.
+pub fn Landing.reordered(self) -> List<Text> {
+  var items = List<Text>()
+  for position, row in @list.rows {
+    if @is_lifted[position] { items.push(row.id) }
+  }
+
+  items
+}
+
+// The order changes if some reordered row has to pass one that stays, on its way to the line.
+pub fn Landing.changes_order(self) -> Bool {
+  any at in 1..@gap { @is_lifted[at - 1] and not @is_lifted[at] }
+    or any at in @gap + 1..@is_lifted.size { @is_lifted[at] and not @is_lifted[at - 1] }
+}

@@ -6,20 +6,19 @@ import ./terms { Effect, Terms, covers }
 
 pub data Delivery { item: Text, format: Text }
 
-// The deliveries are in the payload's order. They leave out the items that the target can't take,
-// and those that would be moved to where they already live.
-pub data Plan { target: Text, effect: Effect, deliveries: List<Delivery> }
+// Each item that the target can take is in one of the two lists, in the payload's order.
+pub data Plan {
+  target: Text,
+  effect: Effect,
+  deliveries: List<Delivery>,
+  // The items that would be moved to where they already live. A list may reorder them instead.
+  at_home: List<Text>,
+}
 
 // Plans a drop on the innermost willing target of `path`, which runs from the outermost inward.
 // `wanted` is the effect that the user's keys ask for.
 pub fn negotiate(payload: Payload, path: [Target], wanted: Effect?) -> Plan? {
-  claim (result is none)
-    == ((every target in path { not is_willing(target, payload.items, wanted) })
-      or any depth in 0..path.size {
-        only_moves_home(path[depth], payload, wanted)
-          and are_unwilling_inside(path, depth, payload.items, wanted)
-      })
-
+  claim (result is none) == every target in path { not is_willing(target, payload.items, wanted) }
   claim if result is some(plan) {
     any depth in 0..path.size {
       is_agreed(plan, path[depth], payload, wanted)
@@ -29,10 +28,15 @@ pub fn negotiate(payload: Payload, path: [Target], wanted: Effect?) -> Plan? {
 
   for target in reverse path {
     effect = choose_effect(target, payload.items, wanted) else continue
-    plan = Plan { target: target.id, effect, deliveries: deliveries(target, payload, effect) }
 
-    // Someone who puts items back doesn't want them to go to the target around their home.
-    return if plan.deliveries.is_empty() { none } else { plan }
+    // It wins even with no deliveries, since someone who puts items back doesn't want them to go to
+    // the target around their home.
+    return Plan {
+      target: target.id,
+      effect,
+      deliveries: deliveries(target, payload, effect),
+      at_home: if effect == :move { items_at_home(target, payload) } else { [] },
+    }
   }
 
   none
@@ -100,6 +104,16 @@ fn deliveries(target: Target, payload: Payload, effect: Effect) -> List<Delivery
   })
 }
 
+fn items_at_home(target: Target, payload: Payload) -> List<Text> {
+  payload.items.filter_map(item => {
+    if not payload.is_home(item, target.id) or choose_format(target, item, :move) is none {
+      return none
+    }
+
+    copy item.id
+  })
+}
+
 // The target's order decides, and the source's order settles what a wildcard leaves open.
 fn choose_format(target: Target, item: Item, effect: Effect) -> Str? {
   claim (result is not none) == can_take(target, item, effect)
@@ -137,16 +151,12 @@ spec fn are_unwilling_inside(path: [Target], depth: Size, items: [Item], wanted:
   every inner in depth + 1..path.size { not is_willing(path[inner], items, wanted) }
 }
 
-// The effect is a move, and every item that the target can take with it already lives there.
-spec fn only_moves_home(target: Target, payload: Payload, wanted: Effect?) -> Bool {
-  is_chosen(target, payload.items, wanted, :move)
-    and every item in payload.items { not is_sent(target, payload, item, :move) }
-}
-
 pub spec fn is_agreed(plan: Plan, target: Target, payload: Payload, wanted: Effect?) -> Bool {
   plan.target == target.id
     and is_chosen(target, payload.items, wanted, plan.effect)
-    and not plan.deliveries.is_empty()
+    and (every id: Text {
+      plan.at_home.has(id) == (plan.effect == :move and is_at_home(target, payload, id))
+    })
     and delivers(plan.deliveries, target, payload, plan.effect)
     and if has_distinct_ids(payload.items) { has_no_repeats(plan.deliveries) }
 }
@@ -188,6 +198,15 @@ spec fn delivers(list: [Delivery], target: Target, payload: Payload, effect: Eff
 spec fn is_sent(target: Target, payload: Payload, item: Item, effect: Effect) -> Bool {
   can_take(target, item, effect)
     and (effect != :move or (target.id != payload.source and not item.homes.has(target.id)))
+}
+
+// The target could take this item by move, if it didn't already live there.
+spec fn is_at_home(target: Target, payload: Payload, id: Text) -> Bool {
+  any item in payload.items {
+    item.id == id
+      and can_take(target, item, :move)
+      and (target.id == payload.source or item.homes.has(target.id))
+  }
 }
 
 // No effect takes more items, and any that the target lists earlier for these items takes fewer.

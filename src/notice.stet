@@ -13,6 +13,8 @@ pub type Notice =
   | dropped(target: Text)
   // The pointer has paused over this container. Show what's in it, and update with the new scene.
   | open(target: Text)
+  // Take these rows out of a list, and put them back together at the place. It needs no answer.
+  | reorder(list: Text, items: List<Text>, place: Place)
   // Get an item's data from its source and give it to the target. Then confirm or decline this.
   | fetch(Request)
   // A moved item has arrived, so its source should remove the original.
@@ -32,8 +34,14 @@ pub data Request {
   place: Place? = none,
 }
 
-// Each item of the payload is in one of the two lists, in the payload's order.
-pub data Outcome { transfer: Int, source: Text, received: List<Text>, left_behind: List<Text> }
+// Each item of the payload is in one of the three lists, in the payload's order.
+pub data Outcome {
+  transfer: Int,
+  source: Text,
+  received: List<Text>,
+  left_behind: List<Text>,
+  reordered: List<Text> = [],
+}
 
 // How many times these notices tell a target that a drag entered.
 pub spec fn entries(notices: [Notice], target: Text) -> Int {

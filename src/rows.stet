@@ -37,6 +37,8 @@ pub fn RowList.new(take layout: Layout, bounds: Rect) -> RowList fails SceneErro
   RowList { direction, bounds, rows, positions }
 }
 
+pub fn RowList.position(self, id: Text) -> Size? { @positions.get(id) }
+
 // How many rows come before the first whose middle is beyond the pointer. Rows may be drawn in any
 // order, as they are in an animation, so a binary search could miss it.
 pub fn RowList.gap_at(self, pointer: Point) -> Size {

@@ -33,6 +33,8 @@ pub data Route {
 type Transfer {
   source: Text,
   route: Route,
+  // The list that it was dropped on, as it was then.
+  landing: Landing?,
   // Every item of the payload, even those that the target didn't ask for.
   items: List<Text>,
   awaited: Set<Request>,
@@ -161,7 +163,14 @@ pub fn Transfers.begin(
 
   requests = requests_for(@next_number, payload.source, plan, landing?.place())
   items = payload.items.map(item => item.id)
-  @open[@next_number] = Transfer { source: payload.source, route, items, awaited: Set.of(requests) }
+  @open[@next_number] = Transfer {
+    source: payload.source,
+    route,
+    landing,
+    items,
+    awaited: Set.of(requests),
+  }
+
   @next_number += 1
   requests.map(request => Notice.fetch(request))
 }
@@ -239,8 +248,13 @@ fn Transfer.outcome(self, number: Int) -> Outcome {
     transfer: number,
     source: @source,
     received: @items.filter(item => @received.has(item)),
-    left_behind: @items.filter(item => not @received.has(item)),
+    left_behind: @items.filter(item => not @received.has(item) and not @reordered(item)),
+    reordered: @items.filter(item => @reordered(item)),
   }
+}
+
+fn Transfer.reordered(self, item: Text) -> Bool {
+  @landing is some(landing) and landing.reorders(item)
 }
 
 // A transfer is said to have finished, once, by the call that leaves none of its requests waiting.

@@ -31,6 +31,8 @@ pub const square = Rect { x: 0.0, y: 0.0, width: 400.0, height: 400.0 }
 
 pub fn ids(words: Str) -> List<Text> { words.words().map(word => "{word}") }
 
+pub fn cards_called(words: Str) -> List<Item> { words.words().map(id => card(id)) }
+
 // Rows that are 20 high, and run down from y = 0.
 pub fn column(words: Str) -> Layout {
   var rows = List<Row>()
