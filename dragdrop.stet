@@ -293,6 +293,12 @@ pub fn Session.drop(edit self) -> List<Notice> {
   notices + requests
 }
 
+// Where to store a request's item, given the ids of its list's rows as they are now. Ask just
+// before storing it. There's no answer for a request that has no place, or is no longer waiting.
+pub fn Session.place_for(self, request: Request, row_ids: [Text]) -> Place? {
+  @transfers.place_for(request, row_ids)
+}
+
 // Says that the target has safely stored a request's item. If it was moved, the source is now told
 // to remove it. This does nothing if the request was already answered or abandoned.
 pub fn Session.confirm(edit self, request: Request) -> List<Notice> {

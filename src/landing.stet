@@ -33,6 +33,13 @@ pub fn Landing.place(self) -> Place {
   :end
 }
 
+// The place, if only the rows that have these ids are left.
+pub fn Landing.place_among(self, ids: [Text]) -> Place {
+  positions = ids.filter_map(id => @list.position(id))
+  first = positions.filter(at => at >= @gap and not @is_lifted[at]).min() else return :end
+  :before(@list.rows[first].id)
+}
+
 pub fn Landing.reorders(self, item: Text) -> Bool {
   @list.position(item) is some(position) and @is_lifted[position]
 }

@@ -30,7 +30,7 @@ pub data Request {
   target: Text,
   format: Text,
   effect: Effect,
-  // Where the drop was, if the target is a list.
+  // Where the drop was, if the target is a list. `Session.place_for` says where that is by now.
   place: Place? = none,
 }
 

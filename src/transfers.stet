@@ -1,6 +1,7 @@
 // The drops whose data is still on its way, and the removals that wait for it.
 
 import ./landing { Landing }
+import ./list_drop { ListDrop }
 import ./negotiation { Plan, has_no_repeats }
 import ./notice { Notice, Outcome, Request, fetches, finishes }
 import ./payload { Payload }
@@ -33,8 +34,7 @@ pub data Route {
 type Transfer {
   source: Text,
   route: Route,
-  // The list that it was dropped on, as it was then.
-  landing: Landing?,
+  on_list: ListDrop?,
   // Every item of the payload, even those that the target didn't ask for.
   items: List<Text>,
   awaited: Set<Request>,
@@ -163,10 +163,15 @@ pub fn Transfers.begin(
 
   requests = requests_for(@next_number, payload.source, plan, landing?.place())
   items = payload.items.map(item => item.id)
+  on_list = landing.map(each => ListDrop {
+    landing: each,
+    fetched: plan.deliveries.map(delivery => delivery.item),
+  })
+
   @open[@next_number] = Transfer {
     source: payload.source,
     route,
-    landing,
+    on_list,
     items,
     awaited: Set.of(requests),
   }
@@ -185,6 +190,12 @@ pub fn requests_for(transfer: Int, source: Str, plan: Plan, place: Place?) -> Li
     effect: plan.effect,
     place,
   })
+}
+
+pub fn Transfers.place_for(self, request: Request, rows: [Text]) -> Place? {
+  transfer = try @open.get(request.transfer)
+  if not transfer.awaited.has(request) { return none }
+  transfer.on_list?.place_for(request.item, rows)
 }
 
 // Takes the first answer to a request, and ignores any other.
@@ -254,7 +265,7 @@ fn Transfer.outcome(self, number: Int) -> Outcome {
 }
 
 fn Transfer.reordered(self, item: Text) -> Bool {
-  @landing is some(landing) and landing.reorders(item)
+  @on_list is some(on_list) and on_list.landing.reorders(item)
 }
 
 // A transfer is said to have finished, once, by the call that leaves none of its requests waiting.

@@ -1,0 +1,65 @@
+// Asks where to store an item that comes late, after the list has changed.
+
+import dragdrop { Item, Request, Session }
+import ./board {
+  card, cards_called, hover, hover_at, ids, list, picked_up, requests_in, scene_with,
+}
+
+// Lets go of the items just before the second row of "done".
+fn dropped(items: [Item], rows: Str = "a b c") -> (Session, List<Request>) {
+  var session = picked_up("todo", items)
+  hover_at(edit session, scene_with("done", rows), 20.0)
+  requests = requests_in(session.drop())
+  (session, requests)
+}
+
+test "an item goes before the next one of its drop that has arrived" {
+  (session, requests) = dropped(cards_called("x y z"))
+  expect session.place_for(requests[2], ids("a b c")) == :before("b")
+  expect session.place_for(requests[0], ids("a z b c")) == :before("z")
+  expect session.place_for(requests[1], ids("a x z b c")) == :before("z")
+  expect session.place_for(requests[0], ids("z a y b c")) == :before("y")
+}
+
+test "or else directly after the nearest earlier one" {
+  (session, requests) = dropped(cards_called("x y z"))
+  expect session.place_for(requests[1], ids("b x a c")) == :before("a")
+  expect session.place_for(requests[2], ids("a x b c y")) == :end
+}
+
+test "or else before the first row from its place on that's still there" {
+  (session, requests) = dropped(cards_called("x y z"))
+  expect session.place_for(requests[0], ids("a n c")) == :before("c")
+  expect session.place_for(requests[0], ids("c b a")) == :before("b")
+  expect session.place_for(requests[0], ids(each("a n", ""))) == :end
+}
+
+test "a row that the drop reordered no longer follows the place" {
+  (session, requests) = dropped([Item { ..card("c"), homes: ["done"] }, card("x")], "a b c d")
+  expect session.place_for(requests[0], ids("a c d")) == :before("d")
+}
+
+test "an item hasn't arrived if it was a row at the drop, or wasn't fetched" {
+  (session, requests) = dropped(cards_called("x c") + [Item { id: "n", offers: [] }])
+  expect session.place_for(requests[0], ids("n a b c")) == :before("b")
+}
+
+test "a request that's no longer waiting gets no answer" {
+  var (session, requests) = dropped(cards_called("x y z"))
+  expect session.place_for(Request { ..requests[1], place: :end }, ids("a b c")) is none
+
+  _ = match each(0..3) {
+    0 => session.confirm(requests[1])
+    1 => session.decline(requests[1])
+    else => session.abandon(requests[1].transfer)
+  }
+
+  expect session.place_for(requests[1], ids("a x y z b c")) is none
+}
+
+test "a request with no place gets no answer" {
+  var session = picked_up("todo", [card("x")])
+  _ = hover(edit session, [list("done")])
+  requests = requests_in(session.drop())
+  expect session.place_for(requests[0], ids("a b c")) is none
+}
