@@ -1,7 +1,8 @@
 // Lists of cards for the tests to drag between. A list is both a source and a target.
 
 import dragdrop {
-  Item, Keys, Layout, Notice, Payload, Point, Rect, Request, Row, Scene, Session, Target, Terms,
+  Item, Keys, Layout, Notice, Payload, Place, Point, Rect, Request, Row, Scene, Session, Target,
+  Terms,
 }
 import ./desktop { span }
 
@@ -51,6 +52,16 @@ pub fn scene_with(id: Str, rows: Str) -> Scene {
 
 pub fn hover_at(edit session: Session, scene: Scene, y: F64, keys: Keys = Keys {}) {
   _ = session.update(scene, Point { x: 1.0, y }, keys, Clock.monotonic())
+}
+
+// Puts these items together at a place, and takes out any rows that they already had.
+pub fn put_at(rows: [Text], items: [Text], place: Place) -> List<Text> {
+  at = match place {
+    :before(row) => rows.find(row) else panic("a place names a row")
+    :end => rows.size
+  }
+
+  rows[..at].filter(id => not items.has(id)) + items + rows[at..].filter(id => not items.has(id))
 }
 
 pub fn requests_in(notices: [Notice]) -> List<Request> {

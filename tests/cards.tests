@@ -2,7 +2,7 @@
 // notices say. It knows none of the package's rules, and only checks that every card is kept.
 
 import dragdrop { Item, Notice, Payload, Request, Session }
-import ./board { card, hover, list }
+import ./board { card, hover, hover_at, list, put_at, scene_with }
 
 type Card = milk | eggs
 type Column = todo | done | later
@@ -10,8 +10,8 @@ type Column = todo | done | later
 // A list's source either has the list's id, or has one of its own and names the list as a home.
 type Naming = by_source | by_homes
 
-// A drop on a list's tab goes into the list.
-type Part = body | tab
+// A drop on a list's tab goes into the list. Only one among its rows has a place.
+type Part = body | tab | first_row | below_rows
 
 type Board {
   naming: Naming,
@@ -26,11 +26,20 @@ type Board {
 // The id of a source or a target begins with its list's.
 fn list_of(id: Str) -> Text { id.cut(' ').0 }
 
+fn Board.rows_of(self, column: Str) -> List<Text> {
+  @cards.filter(((_, place)) => place == column).map(((id, _)) => id)
+}
+
 fn Board.deliver(edit self, notices: [Notice]) {
   for notice in notices {
     match notice {
       :fetch(request) => @waiting.push(request)
       :remove(source, item) => @cards.retain(each => each != (item, list_of(source)))
+      :reorder(column, items, place) => {
+        rows = put_at(@rows_of(column), items, place)
+        @cards.retain(each => each.1 != column)
+        @cards += rows.map(id => (id, column))
+      }
       else => {}
     }
   }
@@ -48,7 +57,14 @@ fn Board.drag(edit self, chosen: [Card], from: Column, onto: Column, part: Part)
     .filter(((id, place)) => place == from.name and chosen.any(each => each.name == id))
     .map(((id, _)) => Item { ..card(id), homes })
   _ = @session.start(Payload { source, items }) catch _ { return }
-  _ = hover(edit @session, [list(if part == :tab { "{onto} tab" } else { "{onto}" })])
+  with_rows = scene_with(onto.name, @rows_of(onto.name).join(" "))
+  match part {
+    :body => _ = hover(edit @session, [list(onto.name)])
+    :tab => _ = hover(edit @session, [list("{onto} tab")])
+    :first_row => hover_at(edit @session, with_rows, 0.0)
+    :below_rows => hover_at(edit @session, with_rows, 300.0)
+  }
+
   @deliver(@session.drop())
 }
 
