@@ -1,7 +1,9 @@
 // Makes each list that a program can give very long, one at a time, and times a whole drag. Each
 // takes well under a second, and would take minutes if its work grew with the square of the length.
 
-import dragdrop { Effect, Item, Keys, Payload, Point, Rect, Scene, Session, Target, Terms }
+import dragdrop {
+  Effect, Item, Keys, Layout, Payload, Point, Rect, Row, Scene, Session, Target, Terms,
+}
 
 const long = 100_000
 const everywhere = Rect { x: 0.0, y: 0.0, width: 1.0, height: 1.0 }
@@ -16,6 +18,7 @@ type Part =
   | accepted_effects
   | siblings
   | depth
+  | rows
 
 fn size_of(part: Part, stretched: Part) -> Size {
   if part == stretched { long } else { 2 }
@@ -41,7 +44,7 @@ fn payload_of(stretched: Part) -> Payload {
   Payload { source: "disk", items }
 }
 
-// Only the outermost target is willing.
+// Only the outermost target is willing, and it's a list.
 fn scene_of(stretched: Part) -> Scene {
   var scene = Scene.new()
   accepts = terms_of(
@@ -49,7 +52,8 @@ fn scene_of(stretched: Part) -> Scene {
     size_of(:accepted_formats, stretched),
     size_of(:accepted_effects, stretched),
   )
-  scene.add(Target { id: "0", accepts }, everywhere)
+  rows = List.filled_by(size_of(:rows, stretched), at => Row { id: "row {at}", bounds: everywhere })
+  scene.add(Target { id: "0", accepts }, everywhere, list: Layout { direction: :down, rows })
   for at in 0..size_of(:siblings, stretched) {
     scene.add(Target { id: "sibling {at}" }, everywhere, inside: "0")
   }

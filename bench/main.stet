@@ -1,7 +1,8 @@
-// Times each stage of moving 100,000 files in a scene of 100,000 folders, and then a drag of
-// pictures onto a converter that lists every format that it knows.
+// Times each stage of moving 100,000 files in a scene of 100,000 folders, then a drag of
+// pictures onto a converter that lists every format that it knows, and drags over a list of 100,000
+// rows.
 
-import dragdrop { Item, Keys, Payload, Point, Rect, Scene, Session, Target, Terms }
+import dragdrop { Item, Keys, Layout, Payload, Point, Rect, Row, Scene, Session, Target, Terms }
 
 const count = 100_000
 const files: List<Terms> = [Terms { format: "text/uri-list", effects: [:move, :copy, :link] }]
@@ -54,6 +55,7 @@ fn main() {
 
   lap(edit since, "confirm and remove {removed}")
   reach_converter()
+  drag_over_list()
 }
 
 fn reach_converter() {
@@ -67,4 +69,46 @@ fn reach_converter() {
   var since = Clock.monotonic()
   _ = session.update(scene, Point { x: 0.0, y: 0.0 }, Keys {}, since)
   lap(edit since, "match 10,000 items with 1,000 formats, {session.feedback().badge}")
+}
+
+fn drag_over_list() {
+  row_ids = List.filled_by(count, number => "file {number}")
+  rows = List.filled_by(count, at => Row {
+    id: row_ids[at],
+    bounds: Rect { x: 0.0, y: F64(at), width: 100.0, height: 1.0 },
+  })
+
+  var since = Clock.monotonic(), scene = Scene.new(), session = Session.new()
+  bounds = Rect { x: 0.0, y: 0.0, width: 100.0, height: F64(count + 1) }
+  scene.add(Target { id: "list", accepts: files }, bounds, list: Layout { direction: :down, rows })
+  lap(edit since, "add a list to a scene")
+
+  bottom = Point { x: 0.0, y: F64(count) }
+  for dragged in [1, count - 1] {
+    items = row_ids[..dragged].map(id => Item { id, offers: files })
+    _ = session.start(Payload { source: "list", items })
+    since = Clock.monotonic()
+    _ = session.update(scene, bottom, Keys {}, since)
+    lap(edit since, "reach the list with {dragged} of its rows")
+
+    for above in reverse 0..100 {
+      _ = session.update(scene, Point { x: 0.0, y: F64(count - above) }, Keys {}, since)
+      if session.feedback().badge == :hidden { panic("the drag is still going") }
+    }
+
+    lap(edit since, "move within the list, and get the feedback", calls: 100)
+
+    for notice in session.drop() {
+      if notice is :reorder(_, reordered, _) { lap(edit since, "reorder {reordered.size}") }
+    }
+  }
+
+  _ = session.start(Payload { source: "disk", items: [Item { id: "new", offers: files }] })
+  _ = session.update(scene, Point { x: 0.0, y: 0.0 }, Keys {}, since)
+  for notice in session.drop() {
+    :fetch(request) = notice else continue
+    since = Clock.monotonic()
+    place = session.place_for(request, row_ids) else panic("the request is waiting")
+    lap(edit since, "ask for a place, {place}")
+  }
 }
