@@ -1,6 +1,6 @@
 import system { FakeLog, FakeStdout }
 
-test "the card that didn't fit stays in the inbox" {
+test "the card that didn't fit stays in the inbox, and the other is reordered" {
   var stdout = FakeStdout.new()
   code = with Console = edit stdout, Log = FakeLog.new() { main() }
   expect code == 0
@@ -17,12 +17,23 @@ test "the card that didn't fit stays in the inbox" {
     Go to the column, holding Control
       entered column
       badge: copy 2 of 2, highlight: column
+      line at 70
     Let go of Control, and drop
       badge: move 2 of 2, highlight: column
+      line at 70
       dropped on column
       left project
       left behind: Paint the shed
+    Pick up the new card, which is already last
+      entered project
+      entered column
+      badge: no entry, highlight: nothing
+    Go to the top of the column, and drop
+      badge: move 1 of 1, highlight: column
+      line at 40
+      dropped on column
+      left project
     Inbox: Paint the shed
-    Column: Fix the gate
+    Column: Fix the gate, Buy nails
     """
 }
