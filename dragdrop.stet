@@ -11,7 +11,7 @@ must only panic explicitly
 import ./src/drag { Drag, is_own_target, is_reachable_part }
 import ./src/hover { Hover }
 import ./src/keys
-import ./src/notice { entries, exits, fetches }
+import ./src/notice { entries, exits, fetches, reordered_count }
 import ./src/opener { Opener, Pause }
 import ./src/payload { check_ids, has_distinct_ids }
 import ./src/rows
@@ -268,7 +268,7 @@ pub fn Session.drop(edit self) -> List<Notice> {
     }
   }
 
-  claim does_as_shown(fetches(result), (old self).feedback())
+  claim does_as_shown(result, (old self).feedback())
   claim if old @drag is some(drag) {
     every id: Text {
       @transfers.is_leaving(id) == ((old @transfers).is_leaving(id) or drag.would_move(id))
@@ -281,12 +281,9 @@ pub fn Session.drop(edit self) -> List<Notice> {
 
   drag = @drag.take() else return @cancel()
   plan = drag.plan() else return drag.hover.end(winner: none)
-  var notices = drag.hover.end(winner: plan.target)
-  if drag.landing is some(landing) and landing.reordered_count() > 0 {
-    notices.push(:reorder(plan.target, landing.reordered(), landing.place()))
-  }
-
+  notices = drag.let_go(plan.target)
   if plan.deliveries.is_empty() { return notices }
+
   requests = @transfers.begin(drag.payload, plan, drag.landing, drag.route(plan))
   prove fetches(notices).is_empty()
   prove fetches(notices + requests) == fetches(requests)
@@ -392,10 +389,11 @@ spec fn Session.has_planned(self, request: Request) -> Bool {
     and any each in plan.deliveries { each.item == request.item and each.format == request.format }
 }
 
-spec fn does_as_shown(requests: [Request], shown: Feedback) -> Bool {
+spec fn does_as_shown(notices: [Notice], shown: Feedback) -> Bool {
+  requests = fetches(notices)
   :allowed(effect, taken, _) =
-    shown.badge else return requests.is_empty() and shown.highlight is none
-  0 < taken and taken == requests.size and every request in requests {
+    shown.badge else return requests.is_empty() and only_hovers(notices) and shown.highlight is none
+  0 < taken and taken == requests.size + reordered_count(notices) and every request in requests {
     request.effect == effect and request.target == shown.highlight and request.place == shown.place
   }
 }

@@ -3,7 +3,7 @@
 import ./hover { Hover, reports_change }
 import ./landing { Landing }
 import ./negotiation { Plan, negotiate }
-import ./notice { Notice }
+import ./notice { Notice, reordered_count }
 import ./opener { Opener }
 import ./payload { Item, Payload }
 import ./scene { Point, Scene }
@@ -30,6 +30,9 @@ pub type Drag {
     @hover.entered.has(id) == any target in @path { target.id == id }
   }
   claim every id: Text { @own_targets.has(id) == is_own_target(@payload.items, id) }
+  claim if @landing is some(landing) {
+    @agreed is some(plan) and (not plan.deliveries.is_empty() or landing.reordered_count() > 0)
+  }
 
 pub fn Drag.new(take payload: Payload, take opener: Opener) -> Drag {
   Drag { own_targets: own_targets_of(payload.items), payload, opener }
@@ -78,9 +81,27 @@ pub fn Drag.plan(self) -> read Plan? {
   if plan.deliveries.is_empty() and @landing is none { none } else { plan }
 }
 
+// What a drop says before it fetches anything.
+pub fn Drag.let_go(self, winner: Str) -> List<Notice> {
+  claim reports_change(result, @hover.entered, Set())
+  claim every id: Text {
+    result.has(:dropped(id)) == (id == winner and @hover.entered.has(id))
+  }
+
+  claim every notice in result { notice is :left(_) | :dropped(_) | :reorder(_, _, _) }
+  claim reordered_count(result) == (@landing?.reordered_count() else 0)
+
+  var notices = @hover.end(winner)
+  if @landing is some(landing) and landing.reordered_count() > 0 {
+    notices.push(:reorder(winner, landing.reordered(), landing.place()))
+  }
+
+  notices
+}
+
 // The targets that a drop would involve.
 pub fn Drag.route(self, plan: Plan) -> Route {
-  proved require @plan() == plan
+  proved require @plan() == plan and not plan.deliveries.is_empty()
   claim never panics
   claim every id: Text {
     result.leaving.has(id) == @would_move(id) and result.receiving.has(id) == @would_fill(id)

@@ -48,6 +48,8 @@ pub fn Landing.reordered_count(self) -> Size { @is_lifted.count(is_lifted => is_
 
 // In the list's order.
 pub fn Landing.reordered(self) -> List<Text> {
+  claim result.size == @reordered_count()
+
   var items = List<Text>()
   for position, row in @list.rows {
     if @is_lifted[position] { items.push(row.id) }
@@ -58,6 +60,8 @@ pub fn Landing.reordered(self) -> List<Text> {
 
 // The order changes if some reordered row has to pass one that stays, on its way to the line.
 pub fn Landing.changes_order(self) -> Bool {
+  claim if result { @reordered_count() > 0 }
+
   any at in 1..@gap { @is_lifted[at - 1] and not @is_lifted[at] }
     or any at in @gap + 1..@is_lifted.size { @is_lifted[at] and not @is_lifted[at - 1] }
 }

@@ -62,3 +62,8 @@ pub spec fn fetches(notices: [Notice]) -> [Request] {
 pub spec fn finishes(notices: [Notice], transfer: Int) -> Int {
   notices.count(notice => notice is :finished(outcome) and outcome.transfer == transfer)
 }
+
+// How many rows they reorder.
+pub spec fn reordered_count(notices: [Notice]) -> Int {
+  notices.sum(notice => if notice is :reorder(_, items, _) { items.size } else { 0 })
+}

@@ -23,13 +23,20 @@ pub type RowList {
   pub readonly rows: List<Row>,
   positions: Map<Text, Size>,
 }
+  claim every position, row in @rows { @positions.get(row.id) == position }
+  claim every id, position in @positions { position < @rows.size and @rows[position].id == id }
 
 // If two rows shared an id, a place couldn't say which of them it's before.
 pub fn RowList.new(take layout: Layout, bounds: Rect) -> RowList fails SceneError {
+  claim succeeds == has_distinct_rows(old layout.rows)
+  claim if succeeds { result.is_made_of(old layout, bounds) }
+
   Layout { direction, rows } = take layout
   var positions = Map<Text, Size>()
   positions.reserve(rows.size)
   for position, row in rows {
+    invariant every id, at in positions { at < position and rows[at].id == id }
+
     if positions.has(row.id) { fail :duplicate_row(row.id) }
     positions[row.id] = position
   }
@@ -69,4 +76,16 @@ fn RowList.span(self, bounds: Rect) -> Span {
     :down => Span { start: bounds.y, length: bounds.height }
     :right => Span { start: bounds.x, length: bounds.width }
   }
+}
+
+// The claims above are written in terms of these definitions.
+
+pub spec fn has_distinct_rows(rows: [Row]) -> Bool {
+  every i in 0..rows.size {
+    every j in 0..i { rows[i].id != rows[j].id }
+  }
+}
+
+pub spec fn RowList.is_made_of(self, layout: Layout, bounds: Rect) -> Bool {
+  @direction == layout.direction and identical(@rows, layout.rows) and identical(@bounds, bounds)
 }

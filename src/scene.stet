@@ -1,6 +1,6 @@
 // Where the targets are, and which of them are under a point.
 
-import ./rows { Layout, RowList }
+import ./rows { Layout, RowList, has_distinct_rows }
 import ./target { Target }
 
 pub data Point { x: F64, y: F64 }
@@ -38,6 +38,7 @@ pub type Scene {
     node.target == @added[position].target and identical(node.bounds, @added[position].bounds)
   }
 
+  claim every position, node in @nodes { @added[position].has_list(node.list) }
   claim every position, node in @nodes { @positions.get(node.target.id) == position }
   claim every id, position in @positions {
     position < @nodes.size and @nodes[position].target.id == id
@@ -75,7 +76,9 @@ pub fn Scene.add(
   take list: Layout? = none,
 ) fails SceneError {
   claim succeeds
-    == (not (old self).has(old target.id) and if inside is some(id) { (old self).has(id) })
+    == (not (old self).has(old target.id)
+      and if inside is some(id) { (old self).has(id) }
+      and if old list is some(layout) { has_distinct_rows(layout.rows) })
   claim if succeeds {
     identical(
       @added,
@@ -104,6 +107,11 @@ pub fn Scene.add(
 
 // A target's rows, if it's a list.
 internal fn Scene.list_of(self, target: Text) -> Frozen<RowList>? {
+  claim if not @has(target) { result is none }
+  claim every placement in @added {
+    if placement.target.id == target { placement.has_list(result) }
+  }
+
   @nodes[try @positions.get(target)].list
 }
 
@@ -150,6 +158,11 @@ spec fn is_within(point: Point, bounds: Rect) -> Bool {
   right = bounds.x + bounds.width
   bottom = bounds.y + bounds.height
   point.x >= bounds.x and point.y >= bounds.y and point.x < right and point.y < bottom
+}
+
+spec fn Placement.has_list(self, list: Frozen<RowList>?) -> Bool {
+  layout = @list else return list is none
+  list is some(made) and made.is_made_of(layout, @bounds)
 }
 
 spec fn Scene.has(self, id: Str) -> Bool {
