@@ -161,6 +161,7 @@ pub fn Session.update(
   claim if @drag is none { only_hovers(result) }
   claim if @drag is some(drag) {
     is_reachable_part(drag.path, scene.targets_at(pointer), drag.payload.items, @transfers)
+      and drag.is_aimed(scene, pointer)
       and drag.wanted == keys.wanted_effect(@options.convention)
   }
 
@@ -195,6 +196,8 @@ pub fn Session.feedback(self) -> Feedback {
   claim (result.badge == :hidden) == (@drag is none)
   claim if result.badge is :allowed(_, _, offered) { offered == @drag?.payload.items.size }
   claim result.opening == @pause()?.container
+  claim result.place == @drag?.landing?.place() and identical(result.line, @drag?.landing?.line())
+  claim if result.badge is not :allowed(_, _, _) { result.place is none and result.line is none }
 
   drag = @drag else return Feedback { badge: :hidden }
   opening = drag.opener.pause?.container

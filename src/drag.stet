@@ -46,6 +46,7 @@ pub fn Drag.move_over(
   transfers: Transfers,
 ) -> List<Notice> {
   claim is_reachable_part(@path, scene.targets_at(pointer), @payload.items, transfers)
+  claim @is_aimed(scene, pointer)
   claim @wanted == wanted and @payload == old @payload
   claim reports_change(result, old @hover.entered, @hover.entered)
   claim every notice in result { notice is :entered(_) | :left(_) }
@@ -126,6 +127,14 @@ fn own_targets_of(items: [Item]) -> Set<Text> {
   var ids = Set<Text>()
   for item in items { ids.extend(item.own_targets) }
   ids
+}
+
+// The landing is the one for this pointer, and for the winning target's rows in this scene.
+pub spec fn Drag.is_aimed(self, scene: Scene, pointer: Point) -> Bool {
+  plan = @agreed else return @landing is none
+  list = scene.list_of(plan.target) else return @landing is none
+  landing = @landing else return plan.deliveries.is_empty()
+  landing.is_for(list, pointer, plan.at_home)
 }
 
 // Whether a drop would move an item that this target stands for.

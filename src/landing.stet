@@ -14,6 +14,8 @@ pub type Landing {
 
 // Those of the items `at_home` that are rows of the list are reordered.
 pub fn Landing.new(take list: Frozen<RowList>, pointer: Point, at_home: [Text]) -> Landing {
+  claim result.is_for(old list, pointer, at_home)
+
   var is_lifted = List.filled(list.rows.size, false)
   for id in at_home {
     if list.position(id) is some(position) { is_lifted[position] = true }
@@ -26,6 +28,8 @@ pub fn Landing.line(self) -> F64 { @list.line_at(@gap) }
 
 // A row that's being reordered can't mark the place, since it doesn't stay where it is.
 pub fn Landing.place(self) -> Place {
+  claim is_before_first(result, @following())
+
   for position in @gap..@is_lifted.size {
     if not @is_lifted[position] { return :before(@list.rows[position].id) }
   }
@@ -64,4 +68,23 @@ pub fn Landing.changes_order(self) -> Bool {
 
   any at in 1..@gap { @is_lifted[at - 1] and not @is_lifted[at] }
     or any at in @gap + 1..@is_lifted.size { @is_lifted[at] and not @is_lifted[at - 1] }
+}
+
+// The claims above are written in terms of these definitions.
+
+pub spec fn Landing.is_for(self, list: Frozen<RowList>, pointer: Point, at_home: [Text]) -> Bool {
+  identical(@list, list) and @gap == list.gap_at(pointer) and @lifts_just(at_home)
+}
+
+pub spec fn Landing.lifts_just(self, items: [Text]) -> Bool {
+  every position, row in @list.rows { @is_lifted[position] == items.has(row.id) }
+}
+
+// The rows after the line that aren't being reordered.
+pub spec fn Landing.following(self) -> [Text] {
+  @list.ids()[@gap..].filter(id => not @reorders(id))
+}
+
+pub spec fn is_before_first(place: Place, ids: [Text]) -> Bool {
+  if ids.is_empty() { place == :end } else { place is :before(id) and id == ids[0] }
 }

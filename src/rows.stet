@@ -49,6 +49,9 @@ pub fn RowList.position(self, id: Text) -> Size? { @positions.get(id) }
 // How many rows come before the first whose middle is beyond the pointer. Rows may be drawn in any
 // order, as they are in an animation, so a binary search could miss it.
 pub fn RowList.gap_at(self, pointer: Point) -> Size {
+  claim result <= @rows.size and every row in @rows[..result] { not @is_beyond(row, pointer) }
+  claim if result < @rows.size { @is_beyond(@rows[result], pointer) }
+
   along = match @direction {
     :down => pointer.y
     :right => pointer.x
@@ -59,6 +62,8 @@ pub fn RowList.gap_at(self, pointer: Point) -> Size {
 
 // The y, or in a list that runs right the x, of the line that shows a gap.
 pub fn RowList.line_at(self, gap: Size) -> F64 {
+  claim identical(result, if @direction == :down { @corner_at(gap).y } else { @corner_at(gap).x })
+
   if @rows.get(gap) is some(row) { return @span(row.bounds).start }
   last = @rows.last() else return @span(@bounds).start
   @span(last.bounds).end()
@@ -89,3 +94,22 @@ pub spec fn has_distinct_rows(rows: [Row]) -> Bool {
 pub spec fn RowList.is_made_of(self, layout: Layout, bounds: Rect) -> Bool {
   @direction == layout.direction and identical(@rows, layout.rows) and identical(@bounds, bounds)
 }
+
+spec fn RowList.is_beyond(self, row: Row, pointer: Point) -> Bool {
+  match @direction {
+    :down => pointer.y < row.bounds.y + row.bounds.height / 2.0
+    :right => pointer.x < row.bounds.x + row.bounds.width / 2.0
+  }
+}
+
+// The top left corner of an empty list or of the row after a gap, or the last row's bottom right.
+spec fn RowList.corner_at(self, gap: Size) -> Point {
+  last = @rows.last()?.bounds else return Point { x: @bounds.x, y: @bounds.y }
+  if gap < @rows.size {
+    return Point { x: @rows[gap].bounds.x, y: @rows[gap].bounds.y }
+  }
+
+  Point { x: last.x + last.width, y: last.y + last.height }
+}
+
+pub spec fn RowList.ids(self) -> [Text] { @rows.map(row => row.id) }
