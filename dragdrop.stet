@@ -13,6 +13,7 @@ import ./src/hover { Hover }
 import ./src/keys
 import ./src/notice { entries, exits, fetches, reordered_count }
 import ./src/opener { Opener, Pause }
+import ./src/order { lands_at, lifted }
 import ./src/payload { check_ids, has_distinct_ids }
 import ./src/rows
 import ./src/scene
@@ -271,6 +272,19 @@ pub fn Session.drop(edit self) -> List<Notice> {
     }
   }
 
+  // The rows that the latest update found are reordered, and none of them is fetched.
+  claim every notice in result {
+    if notice is :reorder(list, items, place) {
+      list == (old self).feedback().highlight
+        and place == (old self).feedback().place
+        and (old @drag)?.landing is some(landing)
+        and items == lifted(landing.list.ids(), landing.at_home)
+        and lands_at(landing.list.ids(), items, place, landing.gap)
+        and every request in fetches(result) { not items.has(request.item) }
+    }
+  }
+
+  claim if fetches(result).is_empty() { identical(@transfers, old @transfers) }
   claim does_as_shown(result, (old self).feedback())
   claim if old @drag is some(drag) {
     every id: Text {

@@ -5,6 +5,7 @@ import ./landing { Landing }
 import ./negotiation { Plan, negotiate }
 import ./notice { Notice, reordered_count }
 import ./opener { Opener }
+import ./order { gathered, lands_at, lifted }
 import ./payload { Item, Payload }
 import ./scene { Point, Scene }
 import ./target { Target }
@@ -31,7 +32,9 @@ pub type Drag {
   }
   claim every id: Text { @own_targets.has(id) == is_own_target(@payload.items, id) }
   claim if @landing is some(landing) {
-    @agreed is some(plan) and (not plan.deliveries.is_empty() or landing.reordered_count() > 0)
+    @agreed is some(plan)
+      and (not plan.deliveries.is_empty() or landing.reordered_count() > 0)
+      and landing.at_home == plan.at_home
   }
 
 pub fn Drag.new(take payload: Payload, take opener: Opener) -> Drag {
@@ -91,6 +94,15 @@ pub fn Drag.let_go(self, winner: Str) -> List<Notice> {
 
   claim every notice in result { notice is :left(_) | :dropped(_) | :reorder(_, _, _) }
   claim reordered_count(result) == (@landing?.reordered_count() else 0)
+  claim every notice in result {
+    if notice is :reorder(list, items, place) {
+      list == winner
+        and @landing is some(landing)
+        and items == lifted(landing.list.ids(), landing.at_home)
+        and lands_at(landing.list.ids(), items, place, landing.gap)
+        and place == landing.place()
+    }
+  }
 
   var notices = @hover.end(winner)
   if @landing is some(landing) and landing.reordered_count() > 0 {
@@ -133,8 +145,12 @@ fn own_targets_of(items: [Item]) -> Set<Text> {
 pub spec fn Drag.is_aimed(self, scene: Scene, pointer: Point) -> Bool {
   plan = @agreed else return @landing is none
   list = scene.list_of(plan.target) else return @landing is none
-  landing = @landing else return plan.deliveries.is_empty()
-  landing.is_for(list, pointer, plan.at_home)
+  ids = list.ids()
+  if plan.deliveries.is_empty() and gathered(ids, plan.at_home, list.gap_at(pointer)) == ids {
+    return @landing is none
+  }
+
+  @landing is some(landing) and landing.is_for(list, pointer, plan.at_home)
 }
 
 // Whether a drop would move an item that this target stands for.

@@ -1,5 +1,8 @@
 // Where in a list a drop would land, and which of its rows that would reorder.
 
+import ./order {
+  gathered, is_before_first, lands_at, lifted, reorders_safely, staying, stays_if_gathered,
+}
 import ./rows { Place, RowList }
 import ./scene { Point }
 
@@ -9,8 +12,10 @@ pub type Landing {
   pub readonly gap: Size,
   // For each row, whether it's being reordered.
   is_lifted: List<Bool>,
+  pub readonly at_home: ProofOnly<List<Text>>,
 }
   claim @gap <= @list.rows.size and @is_lifted.size == @list.rows.size
+  claim every position, row in @list.rows { @is_lifted[position] == @at_home.has(row.id) }
 
 // Those of the items `at_home` that are rows of the list are reordered.
 pub fn Landing.new(take list: Frozen<RowList>, pointer: Point, at_home: [Text]) -> Landing {
@@ -21,14 +26,14 @@ pub fn Landing.new(take list: Frozen<RowList>, pointer: Point, at_home: [Text]) 
     if list.position(id) is some(position) { is_lifted[position] = true }
   }
 
-  Landing { gap: list.gap_at(pointer), list, is_lifted }
+  Landing { gap: list.gap_at(pointer), list, is_lifted, at_home: proof_only(at_home) }
 }
 
 pub fn Landing.line(self) -> F64 { @list.line_at(@gap) }
 
 // A row that's being reordered can't mark the place, since it doesn't stay where it is.
 pub fn Landing.place(self) -> Place {
-  claim is_before_first(result, @following())
+  claim is_before_first(result, staying(@list.ids()[@gap..], @at_home))
 
   for position in @gap..@is_lifted.size {
     if not @is_lifted[position] { return :before(@list.rows[position].id) }
@@ -52,10 +57,15 @@ pub fn Landing.reordered_count(self) -> Size { @is_lifted.count(is_lifted => is_
 
 // In the list's order.
 pub fn Landing.reordered(self) -> List<Text> {
-  claim result.size == @reordered_count()
+  claim result == lifted(@list.ids(), @at_home) and result.size == @reordered_count()
+  claim lands_at(@list.ids(), result, @place(), @gap) by {
+    reorders_safely(@list.ids(), @at_home, @place(), @gap)
+  }
 
   var items = List<Text>()
   for position, row in @list.rows {
+    invariant items == lifted(@list.ids()[..position], @at_home)
+
     if @is_lifted[position] { items.push(row.id) }
   }
 
@@ -65,6 +75,29 @@ pub fn Landing.reordered(self) -> List<Text> {
 // The order changes if some reordered row has to pass one that stays, on its way to the line.
 pub fn Landing.changes_order(self) -> Bool {
   claim if result { @reordered_count() > 0 }
+  claim result == (gathered(@list.ids(), @at_home, @gap) != @list.ids()) by {
+    prove every at, id in @list.ids() { @at_home.has(id) == @is_lifted[at] }
+    prove every at in 1..@is_lifted.size { @at_home.has(@list.ids()[at - 1]) == @is_lifted[at - 1] }
+    prove if not result {
+      every at in 1..@gap {
+        if @is_lifted[at - 1] { @is_lifted[at] }
+      }
+    }
+
+    prove if not result {
+      every at in 1..@gap {
+        if @at_home.has(@list.ids()[at - 1]) { @at_home.has(@list.ids()[at]) }
+      }
+    }
+
+    prove if not result {
+      every at in @gap + 1..@list.ids().size {
+        if @at_home.has(@list.ids()[at]) { @at_home.has(@list.ids()[at - 1]) }
+      }
+    }
+
+    stays_if_gathered(@list.ids(), @at_home, @gap)
+  }
 
   any at in 1..@gap { @is_lifted[at - 1] and not @is_lifted[at] }
     or any at in @gap + 1..@is_lifted.size { @is_lifted[at] and not @is_lifted[at - 1] }
@@ -73,18 +106,5 @@ pub fn Landing.changes_order(self) -> Bool {
 // The claims above are written in terms of these definitions.
 
 pub spec fn Landing.is_for(self, list: Frozen<RowList>, pointer: Point, at_home: [Text]) -> Bool {
-  identical(@list, list) and @gap == list.gap_at(pointer) and @lifts_just(at_home)
-}
-
-pub spec fn Landing.lifts_just(self, items: [Text]) -> Bool {
-  every position, row in @list.rows { @is_lifted[position] == items.has(row.id) }
-}
-
-// The rows after the line that aren't being reordered.
-pub spec fn Landing.following(self) -> [Text] {
-  @list.ids()[@gap..].filter(id => not @reorders(id))
-}
-
-pub spec fn is_before_first(place: Place, ids: [Text]) -> Bool {
-  if ids.is_empty() { place == :end } else { place is :before(id) and id == ids[0] }
+  identical(@list, list) and @gap == list.gap_at(pointer) and @at_home == at_home
 }

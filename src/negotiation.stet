@@ -158,7 +158,10 @@ pub spec fn is_agreed(plan: Plan, target: Target, payload: Payload, wanted: Effe
       plan.at_home.has(id) == (plan.effect == :move and is_at_home(target, payload, id))
     })
     and delivers(plan.deliveries, target, payload, plan.effect)
-    and if has_distinct_ids(payload.items) { has_no_repeats(plan.deliveries) }
+    and if has_distinct_ids(payload.items) {
+      has_no_repeats(plan.deliveries)
+        and every each in plan.deliveries { not plan.at_home.has(each.item) }
+    }
 }
 
 pub spec fn has_no_repeats(list: [Delivery]) -> Bool {
