@@ -284,6 +284,16 @@ pub fn Session.drop(edit self) -> List<Notice> {
     }
   }
 
+  // `place_for` goes by each drop's own rows and items.
+  claim every number: Int {
+    if @transfers.on_list(number) is some(on_list) and number == old @transfers.next_number {
+      identical(some(on_list.landing), (old @drag)?.landing)
+        and on_list.fetched == fetches(result).map(request => request.item)
+    } else {
+      identical(@transfers.on_list(number), (old @transfers).on_list(number))
+    }
+  }
+
   claim if fetches(result).is_empty() { identical(@transfers, old @transfers) }
   claim does_as_shown(result, (old self).feedback())
   claim if old @drag is some(drag) {
@@ -310,6 +320,12 @@ pub fn Session.drop(edit self) -> List<Notice> {
 // Where to store a request's item, given the ids of its list's rows as they are now. Ask just
 // before storing it. There's no answer for a request that has no place, or is no longer waiting.
 pub fn Session.place_for(self, request: Request, row_ids: [Text]) -> Place? {
+  claim (result is not none) == (@awaits(request) and request.place is not none)
+  claim if result is some(place) {
+    @transfers.on_list(request.transfer) is some(on_list)
+      and on_list.is_place_for(place, request.item, row_ids)
+  }
+
   @transfers.place_for(request, row_ids)
 }
 

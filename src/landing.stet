@@ -44,8 +44,19 @@ pub fn Landing.place(self) -> Place {
 
 // The place, if only the rows that have these ids are left.
 pub fn Landing.place_among(self, ids: [Text]) -> Place {
+  claim is_before_first(result, lifted(staying(@list.ids()[@gap..], @at_home), ids))
+
   positions = ids.filter_map(id => @list.position(id))
   first = positions.filter(at => at >= @gap and not @is_lifted[at]).min() else return :end
+  spec all = @list.ids()
+  prove ids.has(all[first]) and not @at_home.has(all[first])
+  prove every at in @gap..first {
+    if ids.has(all[at]) { positions.has(at) }
+  }
+
+  prove every at in @gap..first { @at_home.has(all[at]) or not ids.has(all[at]) }
+  prove lifted(staying(all[@gap..first], @at_home), ids).is_empty()
+  prove all[@gap..] == all[@gap..first] + [all[first]] + all[first + 1..]
   :before(@list.rows[first].id)
 }
 

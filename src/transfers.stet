@@ -15,6 +15,13 @@ pub type Transfers { open: Map<Int, Transfer> = Map(), pub readonly next_number:
       and every request in transfer.awaited { request.transfer == number }
   }
 
+  claim every _, transfer in @open {
+    every request in transfer.awaited {
+      (request.place is none) == (transfer.on_list is none)
+        and if transfer.on_list is some(on_list) { on_list.fetched.has(request.item) }
+    }
+  }
+
   // No item is on its way to two places, so two receipts can't both remove it.
   claim every one: Request, other: Request {
     if @awaits(one) and @awaits(other) and move_same_item(one, other) { one == other }
@@ -46,6 +53,8 @@ pub fn Transfers.new() -> Transfers { Transfers {} }
 pub spec fn Transfers.awaits(self, request: Request) -> Bool {
   @open.get(request.transfer) is some(transfer) and transfer.awaited.has(request)
 }
+
+pub spec fn Transfers.on_list(self, number: Int) -> ListDrop? { @open.get(number)?.on_list }
 
 pub spec fn Transfers.is_moving(self, source: Str, item: Text) -> Bool {
   any _, transfer in @open { transfer.is_moving(source, item) }
@@ -155,6 +164,15 @@ pub fn Transfers.begin(
     @awaits(request) == ((old self).awaits(request) or expected.has(request))
   }
 
+  claim every number: Int {
+    if number != old @next_number { identical(@on_list(number), (old self).on_list(number)) }
+  }
+
+  claim if @on_list(old @next_number) is some(on_list) {
+    identical(some(on_list.landing), landing)
+      and on_list.fetched == expected.map(request => request.item)
+  }
+
   claim @next_number == old @next_number + 1
   claim every id: Text {
     @is_leaving(id) == ((old self).is_leaving(id) or (old route).leaving.has(id))
@@ -193,6 +211,11 @@ pub fn requests_for(transfer: Int, source: Str, plan: Plan, place: Place?) -> Li
 }
 
 pub fn Transfers.place_for(self, request: Request, rows: [Text]) -> Place? {
+  claim (result is not none) == (@awaits(request) and request.place is not none)
+  claim if result is some(place) {
+    @on_list(request.transfer) is some(on_list) and on_list.is_place_for(place, request.item, rows)
+  }
+
   transfer = try @open.get(request.transfer)
   if not transfer.awaited.has(request) { return none }
   transfer.on_list?.place_for(request.item, rows)
@@ -275,10 +298,12 @@ pub spec fn reports_ends(notices: [Notice], before: Transfers, after: Transfers)
   }
 }
 
-// Each transfer that's still open involves the targets that it did before.
+// Each transfer that's still open involves the targets, and the rows, that it did before.
 pub spec fn keeps_routes(before: Transfers, after: Transfers) -> Bool {
   every number, transfer in after.open {
-    before.open.get(number) is some(earlier) and identical(transfer.route, earlier.route)
+    before.open.get(number) is some(earlier)
+      and identical(transfer.route, earlier.route)
+      and identical(transfer.on_list, earlier.on_list)
   }
 }
 
