@@ -88,22 +88,9 @@ pub fn Landing.changes_order(self) -> Bool {
   claim if result { @reordered_count() > 0 }
   claim result == (gathered(@list.ids(), @at_home, @gap) != @list.ids()) by {
     prove every at, id in @list.ids() { @at_home.has(id) == @is_lifted[at] }
-    prove every at in 1..@is_lifted.size { @at_home.has(@list.ids()[at - 1]) == @is_lifted[at - 1] }
     prove if not result {
       every at in 1..@gap {
         if @is_lifted[at - 1] { @is_lifted[at] }
-      }
-    }
-
-    prove if not result {
-      every at in 1..@gap {
-        if @at_home.has(@list.ids()[at - 1]) { @at_home.has(@list.ids()[at]) }
-      }
-    }
-
-    prove if not result {
-      every at in @gap + 1..@list.ids().size {
-        if @at_home.has(@list.ids()[at]) { @at_home.has(@list.ids()[at - 1]) }
       }
     }
 

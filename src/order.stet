@@ -44,12 +44,9 @@ pub proof fn reorders_safely(ids: [Text], items: [Text], place: Place, gap: Size
   below = staying(ids[gap..], items)
   filter_same(ids[..gap], id => not items.has(id), id => not rows.has(id))
   filter_same(ids[gap..], id => not items.has(id), id => not rows.has(id))
-  prove ids == ids[..gap] + ids[gap..]
   prove staying(ids, rows) == above + below
   prove if place is :before(row) { (above + below).find(row) == above.size }
   prove after_reorder(ids, rows, place) == above + rows + below
-  permutation_partition(ids, id => items.has(id), id => not items.has(id))
-  prove staying(ids, items) == above + below
   prove is_permutation(above + rows + below, ids)
   filter_all(above, id => not rows.has(id))
   filter_all(below, id => not rows.has(id))
@@ -70,14 +67,14 @@ pub proof fn stays_if_gathered(ids: [Text], items: [Text], gap: Size) {
 
   above = ids[..gap]
   below = ids[gap..]
-  prove ids == above + below
   is_already_split(above, id => not items.has(id), id => items.has(id))
   is_already_split(below, id => items.has(id), id => not items.has(id))
   new_above = staying(above, items) + lifted(above, items)
   new_below = lifted(below, items) + staying(below, items)
   prove gathered(ids, items, gap) == new_above + new_below
+
+  // Each side of the line keeps its size, so the two can be compared separately.
   prove new_above.size == above.size
-  prove (gathered(ids, items, gap) == ids) == (new_above == above and new_below == below)
 }
 
 proof fn is_already_split(ids: [Text], goes_first: fn(Text) -> Bool, goes_last: fn(Text) -> Bool) {
@@ -90,7 +87,6 @@ proof fn is_already_split(ids: [Text], goes_first: fn(Text) -> Bool, goes_last: 
     if goes_first(ids[at]) { goes_first(ids[at - 1]) }
   } {
     split = ids.find_where(goes_last) else ids.size
-    prove every at in split..ids.size { goes_last(ids[at]) }
     filter_all(ids[..split], goes_first)
     filter_none(ids[split..], goes_first)
     filter_none(ids[..split], goes_last)
