@@ -197,7 +197,16 @@ pub fn Session.feedback(self) -> Feedback {
   claim (result.badge == :hidden) == (@drag is none)
   claim if result.badge is :allowed(_, _, offered) { offered == @drag?.payload.items.size }
   claim result.opening == @pause()?.container
-  claim result.place == @drag?.landing?.place() and identical(result.line, @drag?.landing?.line())
+  claim (result.badge is :allowed(_, _, _))
+    == (@drag?.agreed is some(plan) and (plan.deliveries.size > 0 or @drag?.landing is not none))
+
+  claim if @drag?.landing is some(landing) {
+    result.place == landing.place()
+      and identical(result.line, some(landing.list.line_at(landing.gap)))
+  } else {
+    result.place is none and result.line is none
+  }
+
   claim if result.badge is not :allowed(_, _, _) { result.place is none and result.line is none }
 
   drag = @drag else return Feedback { badge: :hidden }

@@ -12,6 +12,7 @@ pub type Landing {
   pub readonly gap: Size,
   // For each row, whether it's being reordered.
   is_lifted: List<Bool>,
+  // The items that `new` was given. The claims say that `is_lifted` is an index of this.
   pub readonly at_home: ProofOnly<List<Text>>,
 }
   claim @gap <= @list.rows.size and @is_lifted.size == @list.rows.size
