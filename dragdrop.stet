@@ -138,6 +138,7 @@ pub fn Session.start(edit self, take payload: Payload) -> List<Notice> fails Sta
   }
 
   notices = @cancel()
+  prove not @is_moving_any(payload)  // Without this, the session's claim takes a long search.
   @drag = Drag.new(payload, Opener.new(@options.open_delay, @options.pause_drift))
   notices
 }
