@@ -24,7 +24,7 @@
 10. Letting go never drops anything but what I last tried to pick up.
 11. Reordering never loses or repeats an item, and the other rows keep their order.
 12. If nothing else changes the list, what I drop lands together where the line showed, and fetched
-    items keep the payload's order however they arrive.
+    items keep the payload's order however they arrive, so long as their arrival can be recognized.
 
 ## Other rules
 - Every target under the pointer is told that the drag entered, even one that's unwilling.

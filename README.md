@@ -1,9 +1,9 @@
 # dragdrop
 
 A Stet package that works out what dragging a payload over nested targets would do, and finishes the
-transfer safely. You give it pointer positions, keys and the time. It picks the target, the effect
-and each item's format, and returns what to draw and whom to tell. It does no input or output, so it
-fits any toolkit.
+transfer safely. You give it pointer positions, keys and the time. It picks the target, the effect,
+each item's format and the place in a list, and returns what to draw and whom to tell. It does no
+input or output, so it fits any toolkit.
 
 Add it to your program with `stet add PATH/TO/THIS/FOLDER local/dragdrop`.
 
@@ -45,15 +45,15 @@ returns notices, to be delivered in order.
 |-|-|-|
 | A drag begins | `start(payload)` | `left`, if an earlier drag's targets weren't told |
 | The pointer, keys or scene change, a transfer finishes, or `wake_at()` comes | `update(scene, pointer, keys, now)` | `left`, `entered`, `open` |
-| The button is released | `drop()` | `left`, `dropped`, `fetch` |
+| The button is released | `drop()` | `left`, `dropped`, `reorder`, `fetch` |
 | Escape is pressed, or the pointer is lost | `cancel()` | `left` |
 | The target has stored an item | `confirm(request)` | `remove` for a move, `finished` |
 | An item couldn't be fetched or stored | `decline(request)` | `finished` |
 | A transfer is stopped, or takes too long | `abandon(request.transfer)` | `finished` |
 
-`feedback()` returns the cursor's badge, the target to highlight, and the container that's about to
-open. Requests can be answered in any order, even during later drags. They never time out, and
-`finished` follows the last answer.
+`feedback()` returns the cursor's badge, the target to highlight, the container that's about to
+open, and a list's place and line. Requests can be answered in any order, even during later drags.
+They never time out, and `finished` follows the last answer.
 
 `start` fails if two items share an id, or an earlier drop is still moving one of them or putting
 something in it. An item is still moving while an unanswered move is taking its id from its source,
@@ -68,13 +68,42 @@ moving, so don't let the user drag such an item from its new place until you hav
 **An item is never moved to one of its homes,** the targets where it already lives. The target that
 has the source's id is a home of every item. List any others in the item's `homes`, such as its
 folder's window and that folder's entry in a sidebar. A target inside a home isn't thereby a home.
-A list that reorders its cards, by taking the drop and declining it, has to give its source an id
-other than its target's. It should name that target in `homes` only for a card that it has stored
-but not yet confirmed, so that the card can't be dragged straight back.
 
 If an item is itself a target, as a folder is, list that target in the item's `own_targets`, along
 with any of its contents that are shown elsewhere in the scene. No drag reaches those targets while
 the item is being dragged, or until a transfer that moves it has finished.
+
+## Lists
+`scene.add(target, bounds, list: Layout { direction: :down, rows })` makes a target a list, which
+may also run `:right`. Each `Row` has an item's id and its bounds, and no two may share an id. A row
+isn't a target, and doesn't make its list a home, so give a list that reorders its source's id.
+
+**The place** of a drop on a list is `:before(id)` of the first row whose middle is beyond the
+pointer, or else `:end`. The feedback and each request have it. The feedback's `line` is the y of
+that row's top edge, or for the end of the last row's bottom edge, or of an empty list's top edge.
+In a list that runs right, it's the x of a left or right edge. A refusing badge has neither.
+
+**Reordering.** In a move, an item that has the list as a home is reordered if it's one of the rows,
+and the list can take it by move. The badge counts it, and it's never fetched, removed or tied up.
+The place passes over such rows, though the line doesn't. On `reorder(list, items, place)`, which
+comes before any fetch, take those rows out and put them at the place, in the order given. If
+there's nothing to fetch, there's no transfer and no `finished`. Otherwise `finished` lists them as
+`reordered`.
+
+**Late arrivals.** Just before you store an item, call `session.place_for(request, row_ids)` with
+the list's present rows. A fetched item of the drop has arrived if its id is a row now, and wasn't
+at the drop. The answer is the first of these that applies:
+1. Before the next item of the drop, in the payload's order, that has arrived.
+2. Directly after the nearest earlier one that has arrived.
+3. Before the place's row or, if that's gone, the first that followed it and is still there. Rows
+   that the drop reordered don't count.
+4. At the end.
+
+Asking changes nothing. It returns none for a request that has no place, or is no longer waiting.
+
+**An item that's stored under a new id can't be recognized as having arrived,** and nor can one
+whose id was already a row. It may then end up out of order with the rest of its drop. If it
+replaces a row of its own id, the place may name that row, so find the place before you remove it.
 
 ## How it chooses
 - **Target.** The innermost one under the pointer that can take some item, or every item if it sets
@@ -89,8 +118,9 @@ the item is being dragged, or until a transfer that moves it has finished.
   the same order and with the same quotes, and `text/*;charset=utf-8` isn't a wildcard. A request
   has the source's own spelling.
 - **Homes.** The target and the effect are chosen from all the items. A move then leaves behind
-  those that have this target as a home. If no item is left to move, the badge refuses and letting
-  go is a cancel. A home takes copies and links, and is entered and opened, like any other target.
+  those that have this target as a home, unless it reorders them. If it would fetch nothing and
+  change no order, the badge refuses and letting go is a cancel. A home takes copies and links, and
+  is entered and opened, like any other target.
 - **Opening.** The innermost target with `opens: true` is told to open once the pointer has stayed
   within 4 units of one spot on it for 700 ms. `Session.new(Options { … })` can change both.
 
@@ -103,23 +133,27 @@ On a PC, Alt only counts if neither Control nor Shift is held.
 
 There are no size limits. In bench/main.stet, with 100,000 items over 100,000 targets, an update
 takes about 0.5 ms, or 8 ms when it reaches another target. That second time grows with the number
-of items times the number of formats that the target lists.
+of items times the number of formats that the target lists. Over a list of 100,000 rows, an update
+takes about 0.1 ms. If nearly all of them are being dragged it takes 1 ms, or 8 ms when it reaches
+the list. Adding that list to a scene takes 2 ms, and each `place_for` reads all its rows, in 5 ms.
 
 ## What's proved
 **Choosing**
 - The targets under the pointer are the ones that your calls of `add` describe: at each level, the
-  last one added whose bounds hold the point. `add` refuses only a repeated id or an unknown parent.
+  last one added whose bounds hold the point. `add` refuses only a repeated id, among the targets or
+  among a list's rows, or an unknown parent.
 - A drag reaches all of those, except the `own_targets` of an item that's being dragged or moved, and
   the targets inside them. It never enters, opens or drops on any other.
 - Of those that it reaches, the innermost willing one wins. It's asked to fetch every item that it
   can take with the chosen effect, once each, in a format that both sides allow with that effect.
-  A move leaves out just the items that have it as a home, and if that leaves none, there's no drop.
+  A move leaves out just the items that have it as a home, and if that leaves none, there's a drop
+  exactly when reordering them would change a list's order.
 - The keys mean what the table says, in every combination. If they ask for an effect, no other is
   chosen. Effects and formats are preferred, and format names are matched, as described above.
 
 **Dropping**
 - A drop goes to the highlighted target and to no other, with the badge's effect and its number of
-  items. If the badge refuses, nothing is fetched.
+  items, fetched or reordered. If the badge refuses, nothing is fetched or reordered.
 - No request moves an item to one of its homes.
 - A drop only fetches items of the payload that `start` was last given. If that was refused, the
   badge is hidden, nothing opens or is fetched, and no transfer changes.
@@ -134,6 +168,17 @@ of items times the number of formats that the target lists.
 - A target is told once each time a drag enters it, and once each time one leaves or drops. After
   any series of calls that ends in `drop` or `cancel`, those two counts are equal.
 
+**Lists**
+- After each update, the place and the line are as described above, for the rows in that update's
+  scene. Each request, and a `reorder`, has the place that the feedback showed.
+- A `reorder` has just the rows described above, in the list's order, and none of them is fetched.
+  A drop that fetches nothing changes no transfer.
+- Obeying it brings those rows together at the line. No row is lost or repeated, and the others keep
+  their order.
+- `place_for` answers just the waiting requests that have a place, by the four rules above.
+- If nothing else changes the list, and the stored items' ids weren't rows, each answer keeps them
+  together at the line, after the reordered rows and in the order of the drop's requests.
+
 **Opening**
 - A container is told to open only if, for the whole delay, every update of this drag has found the
   pointer over it and within `pause_drift` of where the pause began.
@@ -144,13 +189,14 @@ None of the package's own indexes or sums can panic, short of 2^63 drops.
 
 **Where the proofs stop.** They cover the notices that one session returns. Your program has to
 deliver them, list an item's `own_targets` and `homes`, end each drag, and confirm only what it has
-stored. A far edge is `x + width` or `y + height` as floats round it, and a distance is what std's
-`hypot` returns.
+stored. A far edge is `x + width` or `y + height` as floats round it, and likewise a row's middle. A
+distance is what std's `hypot` returns.
 
-**Only tested:** the order of notices, the source and the two lists in a `finished` notice, which
-error a refusal gives, the default options, and that the drift allowed is a circle. Generated drags
-are compared with two slow models: one of the choice of target, effect and format, and one of every
-notice in a series of calls. Others overlap on a simulated disk, which must lose nothing, and on a
+**Only tested:** the order of notices, and so that requests follow the payload's order, the source
+and the three lists in a `finished` notice, which error a refusal gives, the default options, and
+that the drift allowed is a circle. Generated drags are compared with three slow models: one of the
+choice of target, effect and format, one of every notice in a series of calls, and one of a drop on
+a list that keeps changing. Others overlap on a simulated disk, which must lose nothing, and on a
 board, which must end with each card in one list.
 test/large.sh runs the benchmark, test/growth.sh makes each kind of list very long, and each fails
 if it takes 30 seconds.
