@@ -112,9 +112,9 @@ pub fn Transfers.moving_from(self, source: Str) -> Set<Text> {
 fn Transfer.moving_from(self, source: Str) -> List<Text> {
   claim every item: Text { result.has(item) == @is_moving(source, item) }
 
-  @awaited.keys()
-    .filter(request => request.effect == :move and request.source == source)
-    .map(request => request.item)
+  @awaited.filter_map(request => {
+    if request.effect == :move and request.source == source { copy request.item } else { none }
+  })
 }
 
 // The item and the target of each move that hasn't been answered yet.
@@ -137,9 +137,9 @@ pub fn Transfers.arrivals(self) -> Set<(Text, Text)> {
 fn Transfer.arrivals(self) -> List<(Text, Text)> {
   claim every item: Text, target: Text { result.has((item, target)) == @is_arriving(item, target) }
 
-  @awaited.keys()
-    .filter(request => request.effect == :move)
-    .map(request => (request.item, request.target))
+  @awaited.filter_map(request => {
+    if request.effect == :move { (request.item, request.target) } else { none }
+  })
 }
 
 // Returns a fetch for each of the plan's deliveries.
@@ -180,22 +180,28 @@ pub fn Transfers.begin(
   }
 
   requests = requests_for(@next_number, payload.source, plan, landing?.place())
+  notices = requests.map(request => Notice.fetch(request))
+  awaited = into_set(requests)
   items = payload.items.map(item => item.id)
   on_list = landing.map(each => ListDrop {
     landing: each,
     fetched: plan.deliveries.map(delivery => delivery.item),
   })
 
-  @open[@next_number] = Transfer {
-    source: payload.source,
-    route,
-    on_list,
-    items,
-    awaited: Set.of(requests),
-  }
+  @open[@next_number] = Transfer { source: payload.source, route, on_list, items, awaited }
 
   @next_number += 1
-  requests.map(request => Notice.fetch(request))
+  notices
+}
+
+// `Set.of` would copy each request, which takes about a third of a large drop's time.
+fn into_set(take requests: List<Request>) -> Set<Request> {
+  claim every request: Request { result.has(request) == (old requests).has(request) }
+
+  var set = Set<Request>()
+  set.reserve(requests.size)
+  for request in take requests { set.put(request) }
+  set
 }
 
 pub fn requests_for(transfer: Int, source: Str, plan: Plan, place: Place?) -> List<Request> {
