@@ -3,8 +3,9 @@
 ## Open questions for the owner
 - **Should a fetched item whose id was already a row ever count as arrived?** By the ticket it
   doesn't, so the rest of its drop can't keep their order around it. If `done` has `milk`, and I
-  drop `x`, `milk`, `y` there and store them in that order, replacing the old `milk`, I get `x`, `y`,
-  `milk`. Here replacing that row counts as another change to the list, and README.md gives the limit.
+  drop `x`, `milk`, `y` there and store them in that order, replacing the old `milk`, I get `x`,
+  `y`, `milk`. Here replacing that row counts as another change to the list, and README.md gives the
+  limit.
 - **Does a row that the drop itself reordered still count as following the place?** Here it doesn't,
   since the drop put it ahead of the place. With `a`, `c`, `b`, I reorder `c` and fetch `x` before
   `a`. If `a` is then deleted, `x` goes before `b`, and so still comes after `c`.
@@ -20,7 +21,8 @@
 6. A folder that I drag never lands in itself, or in anything inside it.
 7. A container opens only after I have paused over it.
 8. What I drop into a folder is never lost because I also moved that folder.
-9. An item is never moved to one of its homes. One that's reordered there is never fetched or removed.
+9. An item is never moved to one of its homes. One that's reordered there is never fetched or
+   removed.
 10. Letting go never drops anything but what I last tried to pick up.
 11. Reordering never loses or repeats an item, and the other rows keep their order.
 12. If nothing else changes the list, what I drop lands together where the line showed, and fetched
@@ -34,7 +36,8 @@
 - A drop uses the latest update, and doesn't look at the keys or the scene again.
 - Over a folder that's being dragged or moved, the whole payload goes to the targets around it.
 - A target's bounds include its left and top edges, and not its right and bottom ones.
-- A scene refuses a repeated id, a parent that hasn't been added yet, or a list with two rows of one id.
+- A scene refuses a repeated id, a parent that hasn't been added yet, or a list with two rows of one
+  id.
 - A list's order is the one that its rows were given in, wherever their bounds are. Rows outside the
   list's bounds count too, so the line may be outside them.
 - A drop that fetches something gives its `reorder` even if those rows stay where they are.
@@ -43,7 +46,8 @@
   present rows repeat an id, the first one counts.
 - A container opens even if it refuses the payload, and only once until the drag leaves it. Closing
   it again is up to the program.
-- Drift is measured in a straight line from where the pause began. Pressing a key doesn't end a pause.
+- Drift is measured in a straight line from where the pause began. Pressing a key doesn't end a
+  pause.
 - An item that's still being copied or linked can be picked up again, and can take drops.
 - A target that can take only some of the items is willing, unless it sets `needs_all`. The rest
   stay with the source.
