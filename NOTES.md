@@ -1,14 +1,13 @@
 # Notes
 
 ## Open questions for the owner
-- **Should a fetched item whose id was already a row ever count as arrived?** By the ticket it
-  doesn't, so the rest of its drop can't keep their order around it. If `done` has `milk`, and I
-  drop `x`, `milk`, `y` there and store them in that order, replacing the old `milk`, I get `x`,
-  `y`, `milk`. Here replacing that row counts as another change to the list, and README.md gives the
-  limit.
-- **Does a row that the drop itself reordered still count as following the place?** Here it doesn't,
-  since the drop put it ahead of the place. With `a`, `c`, `b`, I reorder `c` and fetch `x` before
-  `a`. If `a` is then deleted, `x` goes before `b`, and so still comes after `c`.
+- **May adding an item be refused for the other reasons that picking it up would be?** The ticket
+  lists two refusals. Here it's also refused while an earlier drop is still moving the item, or
+  putting something in it, since accepting it would break rule 3 or 8.
+- **What if I add a folder that the drag is over?** The ticket keeps the drag over the same targets,
+  but rule 6 keeps a folder out of itself. Here it's added, and the drop goes to the targets around
+  it at once. It and the targets inside it are told that the drag left by the next update, or when
+  the drag ends. A pause over one of them keeps its time to wake, but isn't shown and opens nothing.
 
 ## Rules that must always hold
 1. My drop goes to the innermost target under the pointer that is willing to take it, or nowhere if
@@ -23,10 +22,13 @@
 8. What I drop into a folder is never lost because I also moved that folder.
 9. An item is never moved to one of its homes. One that's reordered there is never fetched or
    removed.
-10. Letting go never drops anything but what I last tried to pick up.
+10. Letting go never drops anything but what I last tried to pick up, and the items that have been
+    added to it since.
 11. Reordering never loses or repeats an item, and the other rows keep their order.
 12. If nothing else changes the list, what I drop lands together where the line showed, and fetched
     items keep the payload's order however they arrive, so long as their arrival can be recognized.
+13. Adding an item never takes another out of the payload, or changes their order.
+14. A refused addition changes nothing, and I can carry on with the drag that I had.
 
 ## Other rules
 - Every target under the pointer is told that the drag entered, even one that's unwilling.
@@ -34,6 +36,7 @@
 - A target that's taken out of the scene is still told that the drag left.
 - A drop tells the targets first, and then asks for the items in the payload's order.
 - A drop uses the latest update, and doesn't look at the keys or the scene again.
+- An addition doesn't bring the drag into a folder whose move has finished since the latest update.
 - Over a folder that's being dragged or moved, the whole payload goes to the targets around it.
 - A target's bounds include its left and top edges, and not its right and bottom ones.
 - A scene refuses a repeated id, a parent that hasn't been added yet, or a list with two rows of one
