@@ -1,5 +1,6 @@
 // A payload that's being dragged: what it's over, and what dropping it there would do.
 
+import ./aim { Aim }
 import ./hover { Hover, reports_change }
 import ./landing { Landing }
 import ./negotiation { Plan, negotiate }
@@ -18,6 +19,8 @@ pub type Drag {
   // The targets that the drag is over, from the outermost inward.
   pub readonly path: List<Target> = [],
   pub readonly wanted: Effect? = none,
+  // The latest update's pointer and rows, once there has been one.
+  aim: Aim? = none,
   // What the innermost willing target would take, even if a drop there would change nothing.
   pub readonly agreed: Plan? = none,
   // Where the drop would land, if that target is a list and the drop would change it.
@@ -70,13 +73,9 @@ pub fn Drag.move_over(
     notices = @hover.move_to(Set.of(@path.map(target => target.id)))
   }
 
-  @landing = if @agreed is some(plan) { landing_for(plan, scene, pointer) } else { none }
+  @aim = Aim.new(scene, pointer, @path)
+  @landing = if @agreed is some(plan) { @aim?.landing_for(plan) } else { none }
   notices
-}
-
-fn landing_for(plan: Plan, scene: Scene, pointer: Point) -> Landing? {
-  landing = Landing.new(try scene.list_of(plan.target), pointer, plan.at_home)
-  if plan.deliveries.is_empty() and not landing.changes_order() { none } else { landing }
 }
 
 // What a drop would do, or none if it would be a cancel.
