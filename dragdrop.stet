@@ -21,6 +21,7 @@ import ./src/target
 import ./src/terms
 import ./src/transfers { Transfers, keeps_routes, only_finishes, removes_just, reports_ends }
 
+pub type AddError = payload.AddError
 pub type Convention = keys.Convention
 pub type Delay = opener.Delay
 pub type Direction = rows.Direction
@@ -141,6 +142,14 @@ pub fn Session.start(edit self, take payload: Payload) -> List<Notice> fails Sta
   prove not @is_moving_any(payload)  // Without this, the session's claim takes a long search.
   @drag = Drag.new(payload, Opener.new(@options.open_delay, @options.pause_drift))
   notices
+}
+
+// Puts one more of the source's items at the end of the payload. The drag stays where it is, so no
+// target is told anything, but the feedback follows at once. A refusal changes nothing.
+pub fn Session.add_item(edit self, take item: Item) fails AddError {
+  edit drag = @drag else fail :no_drag
+  if drag.payload.items.any(held => held.id == item.id) { fail :duplicate_item(item.id) }
+  drag.add_item(item)
 }
 
 // Call this whenever the pointer, the keys or the scene change, when a transfer finishes, and when

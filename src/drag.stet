@@ -78,6 +78,13 @@ pub fn Drag.move_over(
   notices
 }
 
+pub fn Drag.add_item(edit self, take item: Item) {
+  @own_targets.extend(item.own_targets)
+  @payload.items.push(item)
+  @agreed = negotiate(@payload, @path, @wanted)
+  @landing = if @agreed is some(plan) { @aim?.landing_for(plan) } else { none }
+}
+
 // What a drop would do, or none if it would be a cancel.
 pub fn Drag.plan(self) -> read Plan? {
   plan = try @agreed

@@ -34,6 +34,17 @@ pub StartError is Shown {
   }
 }
 
+pub type AddError = no_drag | duplicate_item(Text)
+
+pub AddError is Shown {
+  fn text(self) -> Text {
+    match self {
+      :no_drag => "there's no drag to add an item to"
+      :duplicate_item(id) => "the payload already has an item called {id}"
+    }
+  }
+}
+
 // If two items shared an id, the receipt for one could remove the other.
 pub fn check_ids(items: [Item]) fails StartError {
   claim succeeds == has_distinct_ids(items)
