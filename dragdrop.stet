@@ -14,7 +14,7 @@ import ./src/keys
 import ./src/notice { entries, exits, fetches, reordered_count }
 import ./src/opener { Opener, Pause }
 import ./src/order { lands_at, lifted }
-import ./src/payload { check_ids, has_distinct_ids }
+import ./src/payload { as_add_error, check_ids, has_distinct_ids }
 import ./src/rows
 import ./src/scene
 import ./src/target
@@ -122,21 +122,7 @@ pub fn Session.start(edit self, take payload: Payload) -> List<Notice> fails Sta
   if @drag.take() is some(earlier) { @untold = earlier.hover }
 
   check_ids(payload.items)
-
-  // Two moves of one item would leave it in two places and remove it twice. If the second took it
-  // back from its new place, they would remove it from both.
-  moving = @transfers.moving_from(payload.source)
-  arrivals = @transfers.arrivals()
-  for item in payload.items {
-    is_arriving = arrivals.has((item.id, payload.source))
-      or item.homes.any(home => arrivals.has((item.id, home)))
-    if moving.has(item.id) or is_arriving { fail :still_moving(item.id) }
-  }
-
-  // A folder could be fetched without what's on its way there, and then be removed with it.
-  for item in payload.items {
-    if item.own_targets.any(id => @transfers.is_receiving(id)) { fail :still_receiving(item.id) }
-  }
+  check_not_tied_up(payload, @transfers)
 
   notices = @cancel()
   prove not @is_moving_any(payload)  // Without this, the session's claim takes a long search.
@@ -149,7 +135,27 @@ pub fn Session.start(edit self, take payload: Payload) -> List<Notice> fails Sta
 pub fn Session.add_item(edit self, take item: Item) fails AddError {
   edit drag = @drag else fail :no_drag
   if drag.payload.items.any(held => held.id == item.id) { fail :duplicate_item(item.id) }
+
+  alone = Payload { source: drag.payload.source, items: [item] }
+  check_not_tied_up(alone, @transfers) catch refusal { fail as_add_error(refusal) }
   drag.add_item(item)
+}
+
+fn check_not_tied_up(payload: Payload, transfers: Transfers) fails StartError {
+  // Two moves of one item would leave it in two places and remove it twice. If the second took it
+  // back from its new place, they would remove it from both.
+  moving = transfers.moving_from(payload.source)
+  arrivals = transfers.arrivals()
+  for item in payload.items {
+    is_arriving = arrivals.has((item.id, payload.source))
+      or item.homes.any(home => arrivals.has((item.id, home)))
+    if moving.has(item.id) or is_arriving { fail :still_moving(item.id) }
+  }
+
+  // A folder could be fetched without what's on its way there, and then be removed with it.
+  for item in payload.items {
+    if item.own_targets.any(id => transfers.is_receiving(id)) { fail :still_receiving(item.id) }
+  }
 }
 
 // Call this whenever the pointer, the keys or the scene change, when a transfer finishes, and when

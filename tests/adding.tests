@@ -1,7 +1,7 @@
 // Adding an item to a drag that's under way.
 
 import dragdrop {
-  Feedback, Item, Keys, Notice, Outcome, Payload, Request, Scene, Session, Target, Terms,
+  AddError, Feedback, Item, Keys, Notice, Outcome, Payload, Request, Scene, Session, Target, Terms,
 }
 import tasks
 import ./board {
@@ -128,4 +128,24 @@ test "a refused pick-up leaves no drag to add to, and its targets are still told
   expect session.start(Payload { source: "todo", items: cards_called("jam jam") }) fails _
   expect session.add_item(card("eggs")) fails :no_drag
   expect session.drop() == [:left("done")]
+}
+
+test "an item can't be added from either end of its move, until that's answered" {
+  var session = milk_over([list("done")])
+  _ = session.drop()
+  _ = session.start(Payload { source: each("todo", "done"), items: [card("eggs")] })
+  _ = hover(edit session, [list("later")])
+  expect session.add_item(card("milk")) fails :still_moving("milk")
+  expect session.feedback().badge == :allowed(:move, 1, 1)
+
+  _ = session.decline(move_of("milk", "done"))
+  session.add_item(card("milk"))
+  expect requests_in(session.drop()).map(request => request.item) == ["eggs", "milk"]
+}
+
+test "a refusal says why" {
+  expect "{AddError.no_drag}" == "there's no drag to add an item to"
+  expect "{AddError.duplicate_item("jam")}" == "the payload already has an item called jam"
+  expect "{AddError.still_moving("jam")}" == "an earlier drop is still moving jam"
+  expect "{AddError.still_receiving("jar")}" == "an earlier drop is still putting something in jar"
 }

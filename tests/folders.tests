@@ -80,3 +80,16 @@ test "a folder that refused a drop, and let it pass outward, can be picked up" {
   expect requests.map(request => request.target) == ["window"]
   expect session.start(from_disk([item_for("bin")])) == []
 }
+
+test "a folder can't be added to a drag while a file is on its way into it" {
+  var session = Session.new()
+  requests = try_drop(edit session, file("a"), each(on_photos, on_trips))
+  _ = session.start(from_disk([file("b")]))
+  expect session.add_item(item_for("photos")) fails :still_receiving("photos")
+  expect point_at(edit session, on_photos) == [:entered("window"), :entered("photos")]
+
+  settle(edit session, requests[0])
+  _ = point_at(edit session, on_bin)
+  session.add_item(item_for("photos"))
+  expect session.feedback().badge == :allowed(:move, 2, 2)
+}
