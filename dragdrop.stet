@@ -226,7 +226,7 @@ pub fn Session.feedback(self) -> Feedback {
   claim if result.badge is not :allowed(_, _, _) { result.place is none and result.line is none }
 
   drag = @drag else return Feedback { badge: :hidden }
-  opening = drag.opener.pause?.container
+  opening = drag.opening()
   plan = drag.plan() else return Feedback { badge: :refused, opening }
   taken = plan.deliveries.size + (drag.landing?.reordered_count() else 0)
   badge = Badge.allowed(plan.effect, taken, drag.payload.items.size)

@@ -16,7 +16,7 @@ import ./transfers { Route, Transfers }
 pub type Drag {
   pub readonly payload: Payload,
   own_targets: Set<Text>,
-  // The targets that the drag is over, from the outermost inward.
+  // The targets that the drag reaches, from the outermost inward.
   pub readonly path: List<Target> = [],
   pub readonly wanted: Effect? = none,
   // The latest update's pointer and rows, once there has been one.
@@ -26,6 +26,8 @@ pub type Drag {
   // Where the drop would land, if that target is a list and the drop would change it.
   pub readonly landing: Landing? = none,
   pub readonly hover: Hover = Hover.new(),
+  // Whether an added item has barred some targets, which haven't been told yet that the drag left.
+  owes_left: Bool = false,
   pub opener: Opener,
 }
   // The plan is never out of date.
@@ -66,11 +68,12 @@ pub fn Drag.move_over(
 
   // Most movements change nothing, and negotiating looks at every item.
   var notices = List<Notice>()
-  if under_pointer != @path or wanted != @wanted {
+  if under_pointer != @path or wanted != @wanted or @owes_left {
     @path = under_pointer
     @wanted = wanted
     @agreed = negotiate(@payload, @path, wanted)
     notices = @hover.move_to(Set.of(@path.map(target => target.id)))
+    @owes_left = false
   }
 
   @aim = Aim.new(scene, pointer, @path)
@@ -79,10 +82,22 @@ pub fn Drag.move_over(
 }
 
 pub fn Drag.add_item(edit self, take item: Item) {
+  // The button may be released before the next update, and a folder mustn't land in itself.
   @own_targets.extend(item.own_targets)
+  if @path.find_where(target => @own_targets.has(target.id)) is some(depth) {
+    @path.truncate(depth)
+    @owes_left = true
+  }
+
   @payload.items.push(item)
   @agreed = negotiate(@payload, @path, @wanted)
   @landing = if @agreed is some(plan) { @aim?.landing_for(plan) } else { none }
+}
+
+// The container that the pause will open, which it won't if an added item has barred it.
+pub fn Drag.opening(self) -> Text? {
+  pause = try @opener.pause
+  @path.last_where(target => target.id == pause.container)?.id
 }
 
 // What a drop would do, or none if it would be a cancel.

@@ -1,7 +1,11 @@
 // Drops that overlap in time, where the item of one is the target of another.
 
-import dragdrop { Item, Keys, Notice, Request, Session }
-import ./desktop { dragging, file, from_disk, on_bin, on_photos, on_trips, on_window, point_at }
+import dragdrop { Feedback, Item, Keys, Notice, Request, Session, Target }
+import tasks
+import ./board { hover }
+import ./desktop {
+  dragging, file, folder, from_disk, on_bin, on_photos, on_trips, on_window, point_at,
+}
 
 fn item_for(target: Str) -> Item { Item { ..file(target), own_targets: [target] } }
 
@@ -92,4 +96,56 @@ test "a folder can't be added to a drag while a file is on its way into it" {
   _ = point_at(edit session, on_bin)
   session.add_item(item_for("photos"))
   expect session.feedback().badge == :allowed(:move, 2, 2)
+}
+
+// The drag is over "trips", inside "photos", when "photos" is added to it.
+fn over_added_folder() -> Session {
+  var session = dragging([file("a")])
+  _ = point_at(edit session, on_trips)
+  session.add_item(item_for("photos"))
+  session
+}
+
+test "a folder that's added under the pointer doesn't land in itself" {
+  var session = over_added_folder()
+  expect session.feedback() == Feedback { badge: :allowed(:move, 2, 2), highlight: "window" }
+
+  a = Request {
+    transfer: 1,
+    source: "disk",
+    item: "a",
+    target: "window",
+    format: "file",
+    effect: :move,
+  }
+
+  photos = Request { ..a, item: "photos" }
+  expect session.drop()
+    == [:left("trips"), :left("photos"), :dropped("window"), :fetch(a), :fetch(photos)]
+}
+
+test "a folder that's added under the pointer is later told, once, that the drag left" {
+  var session = over_added_folder()
+  if each(false, true) { session.add_item(file("b")) }
+  if each(false, true) {
+    expect point_at(edit session, each(on_trips, on_window)) == [:left("trips"), :left("photos")]
+    expect session.cancel() == [:left("window")]
+  } else {
+    expect session.cancel() == [:left("trips"), :left("photos"), :left("window")]
+  }
+}
+
+test "adding a folder stops a pause inside it from opening, but not one around it" {
+  var session = over_added_folder()
+  expect session.feedback().opening is none and session.wake_at() == Clock.monotonic() + 700ms
+  _ = tasks.sleep(700ms)
+  expect point_at(edit session, on_trips) == [:left("trips"), :left("photos")]
+  expect session.wake_at() is none
+
+  path = [Target { ..folder("tab"), opens: true }, folder("album")]
+  _ = hover(edit session, path)
+  session.add_item(item_for("album"))
+  expect session.feedback().opening == "tab"
+  _ = tasks.sleep(700ms)
+  expect hover(edit session, path) == [:left("album"), :open("tab")]
 }
