@@ -45,8 +45,8 @@ fn Board.deliver(edit self, notices: [Notice]) {
   }
 }
 
-// Picks up whichever of these cards are showing in the list.
-fn Board.drag(edit self, chosen: [Card], from: Column, onto: Column, part: Part) {
+// Picks up whichever of these cards are showing in the list, and adds one just before the drop.
+fn Board.drag(edit self, chosen: [Card], added: Card?, from: Column, onto: Column, part: Part) {
   var source: Text = from.name, homes: List<Text> = ["{from} tab"]
   if @naming == :by_homes {
     source = "{from} view"
@@ -63,6 +63,10 @@ fn Board.drag(edit self, chosen: [Card], from: Column, onto: Column, part: Part)
     :tab => _ = hover(edit @session, [list("{onto} tab")])
     :first_row => hover_at(edit @session, with_rows, 0.0)
     :below_rows => hover_at(edit @session, with_rows, 300.0)
+  }
+
+  if added is some(extra) and @rows_of(from.name).has(extra.name) {
+    @session.add_item(Item { ..card(extra.name), homes }) catch _ {}
   }
 
   @deliver(@session.drop())
@@ -83,7 +87,7 @@ fn Board.answer(edit self, at: Int, has_room: Bool) {
 type Pick = Int where 0 <= it <= 3
 
 type Step =
-  | drag(List<Card>, from: Column, onto: Column, Part)
+  | drag(List<Card>, added: Card?, from: Column, onto: Column, Part)
   | store(Pick)
   | confirm(Pick)
   | decline(Pick)
@@ -92,7 +96,7 @@ test "after any series of moves, each card is in one list" (naming: Naming, step
   var board = Board { naming }
   for step in steps {
     match step {
-      :drag(chosen, from, onto, part) => board.drag(chosen, from, onto, part)
+      :drag(chosen, added, from, onto, part) => board.drag(chosen, added, from, onto, part)
       _ if board.waiting.is_empty() => {}
       :store(pick) => board.store(board.waiting[pick % board.waiting.size])
       :confirm(pick) => board.answer(pick % board.waiting.size, has_room: true)

@@ -52,10 +52,17 @@ fn Drive.deliver(edit self, notices: [Notice]) {
   }
 }
 
-fn Drive.drag(edit self, ids: [Text], onto: Str, keys: Keys) {
-  items = ids.map(id => Item { ..file(id), own_targets: [id] })
+fn item_for(id: Str) -> Item { Item { ..file(id), own_targets: [id] } }
+
+// The folder `added` joins the drag just before the drop.
+fn Drive.drag(edit self, ids: [Text], onto: Str, added: Text?, keys: Keys) {
+  items = ids.map(id => item_for(id))
   _ = @session.start(Payload { source: "disk", items }) catch _ { return }
   _ = @session.update(@scene_showing(onto), Point { x: 0.0, y: 0.0 }, keys, Clock.monotonic())
+  if added is some(id) {
+    @session.add_item(item_for(id)) catch _ {}
+  }
+
   @deliver(@session.drop())
 }
 
@@ -84,7 +91,7 @@ fn Drive.answer(edit self, at: Int, has_room: Bool) {
 type Pick = Int where 0 <= it <= 7
 
 type Step =
-  | drag(Pick, and_also: Pick?, onto: Pick, is_copy: Bool)
+  | drag(Pick, and_also: Pick?, onto: Pick, added: Pick?, is_copy: Bool)
   | store(Pick)
   | decline(Pick)
   | abandon(Pick)
@@ -93,10 +100,10 @@ fn Drive.pick(self, pick: Pick) -> Text { @folders[@folders.size - 1 - pick % @f
 
 fn Drive.take_step(edit self, step: Step) {
   match step {
-    :drag(one, other, onto, is_copy) => {
+    :drag(one, other, onto, added, is_copy) => {
       var ids: List<Text> = [@pick(one)]
       if other is some(pick) { ids.push_unique(@pick(pick)) }
-      @drag(ids, @pick(onto), Keys { control: is_copy })
+      @drag(ids, @pick(onto), added.map(pick => @pick(pick)), Keys { control: is_copy })
     }
     _ if @fetched.is_empty() => {}
     :store(pick) => @answer(pick % @fetched.size, has_room: true)

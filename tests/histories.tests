@@ -1,7 +1,7 @@
 // Makes generated series of calls, with several transfers in flight, and compares every notice and
 // its order with a model that keeps all that has happened.
 
-import dragdrop { Effect, Item, Keys, Notice, Outcome, Payload, Request, Session }
+import dragdrop { AddError, Effect, Item, Keys, Notice, Outcome, Payload, Request, Session }
 import ./desktop { file, on_bin, on_label, on_trips, outside, point_at }
 
 // The last is a target too.
@@ -26,6 +26,7 @@ type Age = Int where 0 <= it <= 5
 
 type Step =
   | drag(Source, Selection, Spot, Effect, is_dropped: Bool)
+  | add(Selection)
   | point(Spot, Effect)
   | drop
   | cancel
@@ -50,6 +51,12 @@ fn Model.is_moving(self, source: Text, item: Item) -> Bool {
   @waiting()
     .filter(each => each.effect == :move and each.item == item.id)
     .any(each => each.source == source or homes_of(item, source).has(each.target))
+}
+
+fn Model.refusal_to_add(self, item: Item) -> AddError? {
+  payload = @held else return :no_drag
+  if payload.items.map(each => each.id).has(item.id) { return :duplicate_item(item.id) }
+  if @is_moving(payload.source, item) { :still_moving(item.id) } else { none }
 }
 
 fn Model.move_over(edit self, path: [Text], winner: Text? = none) -> List<Notice> {
@@ -132,6 +139,17 @@ fn start_both(edit session: Session, edit model: Model, payload: Payload) {
   model.held = payload
 }
 
+fn add_both(edit session: Session, edit model: Model, item: Item) {
+  shown = session.feedback()
+  session.add_item(item) catch reason {
+    expect reason == model.refusal_to_add(item) and session.feedback() == shown
+    return
+  }
+
+  expect model.refusal_to_add(item) is none
+  if edit model.held is some(payload) { payload.items.push(item) }
+}
+
 fn point_both(edit session: Session, edit model: Model, spot: Spot, effect: Effect) {
   keys = Keys { control: effect == :copy, shift: effect == :move, alt: effect == :link }
   path = if model.held is none { "" } else { spot.path }
@@ -145,6 +163,10 @@ fn step_both(edit session: Session, edit model: Model, step: Step) {
       start_both(edit session, edit model, payload_of(source, selection))
       point_both(edit session, edit model, spot, effect)
       if is_dropped { expect session.drop() == model.drop() }
+    }
+    :add(selection) => {
+      source = Source.all.first_where(each => model.held?.source == each.name) else Source.disk
+      for item in payload_of(source, selection).items { add_both(edit session, edit model, item) }
     }
     :point(spot, effect) => point_both(edit session, edit model, spot, effect)
     :drop => expect session.drop() == model.drop()

@@ -23,10 +23,13 @@ fn some_drop(effect: Effect) -> Drop {
   Drop { rows, items, y: 5 * Sim.below(4 * rows.size + 4), effect }
 }
 
+// The last few items may be added once the pointer is there, which should make no difference.
 fn Drop.session(self) -> Session {
-  var session = picked_up("search", @items)
+  picked = @items.size - if Sim.below(2) == 0 { 0 } else { Sim.below(@items.size + 1) }
+  var session = picked_up("search", @items[..picked])
   keys = Keys { control: @effect == :copy }
   hover_at(edit session, scene_with("docs", @rows.join(" ")), F64(@y), keys)
+  for item in @items[picked..] { session.add_item(item) }
   session
 }
 

@@ -1,6 +1,6 @@
 // Compares a session with a slow model that tries every pairing, in small generated worlds.
 
-import dragdrop { Effect, Item, Keys, Point, Rect, Scene, Target, Terms }
+import dragdrop { Effect, Item, Keys, Point, Rect, Scene, Session, Target, Terms }
 import sim
 import ./board { picked_up }
 
@@ -127,6 +127,9 @@ fn model_fetches(path: [Target], source: Text, items: [Item], wanted: Effect?) -
 
 type PaneCount = Int where 1 <= it <= 8
 type ItemCount = Int where 1 <= it <= 3
+
+// How many items are added after a move, before the next one or the drop.
+type AddedCount = Int where 0 <= it <= 2
 type Column = Int where 0 <= it <= 5
 type Row = Int where 0 <= it <= 5
 
@@ -136,13 +139,13 @@ const middle_row: Row = 2
 test "a drag enters, shows and fetches what the model does" (
   pane_count: PaneCount,
   item_count: ItemCount,
-  moves: List<(Column, Row?, Effect?)>,
+  moves: List<(Column, Row?, Effect?, AddedCount)>,
 ) {
   panes = some_panes(pane_count)
-  items = some_items(item_count)
+  var items = some_items(item_count + Sim.below(4)), spare = items.split_off(item_count)
   source = "{11 - Sim.below(12)}"
   var session = picked_up(source, items), entered = List<Text>(), expected = List<Text>()
-  for (x, row, wanted) in moves {
+  for (x, row, wanted, added_count) in moves {
     y = row else middle_row
     keys = Keys { control: wanted == :copy, shift: wanted == :move, alt: wanted == :link }
     for notice in session.update(
@@ -158,15 +161,27 @@ test "a drag enters, shows and fetches what the model does" (
     path = model_path(panes, items, x, y)
     expect entered == path.map(target => target.id)
     expected = model_fetches(path, source, items, wanted)
+
+    for _ in 0..added_count {
+      item = spare.pop() else break
+      session.add_item(item)
+      items.push(item)
+      expected = model_fetches(model_path(panes, items, x, y), source, items, wanted)
+      expect_drop(session, expected, items.size)
+    }
   }
 
+  expect_drop(session, expected, items.size)
+}
+
+fn expect_drop(take session: Session, expected: [Text], offered: Size) {
   shown = session.feedback()
   requests =
     session.drop().filter_map(notice => if notice is :fetch(request) { request } else { none })
   expect requests.map(r => "{r.effect} {r.item} to {r.target} as {r.format}") == expected
   expect shown.highlight == requests.first()?.target
   expect shown.badge == match requests.first() {
-    some(first) => :allowed(first.effect, requests.size, items.size)
+    some(first) => :allowed(first.effect, requests.size, offered)
     none => :refused
   }
 }
