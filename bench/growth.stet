@@ -70,11 +70,13 @@ fn main() {
     began = Clock.monotonic()
     scene = scene_of(part)
     var session = Session.new(), finished = 0
-    _ = session.start(payload_of(part))
+    payload = payload_of(part)
+    _ = session.start(payload)
     for keys in [Keys {}, Keys { shift: true }] {
       _ = session.update(scene, Point { x: 0.0, y: 0.0 }, keys, began)
     }
 
+    session.add_item(Item { ..payload.items[0], id: "added" })
     for notice in session.drop() {
       :fetch(request) = notice else continue
       finished += session.confirm(request).count(reply => reply is :finished(_))

@@ -1,6 +1,6 @@
 // Times each stage of moving 100,000 files in a scene of 100,000 folders, then a drag of
 // pictures onto a converter that lists every format that it knows, and drags over a list of 100,000
-// rows.
+// rows. Last, it adds items to a small drag and to a large one.
 
 import dragdrop { Item, Keys, Layout, Payload, Point, Rect, Row, Scene, Session, Target, Terms }
 
@@ -56,6 +56,7 @@ fn main() {
   lap(edit since, "confirm and remove {removed}")
   reach_converter()
   drag_over_list()
+  gather()
 }
 
 fn reach_converter() {
@@ -110,5 +111,23 @@ fn drag_over_list() {
     since = Clock.monotonic()
     place = session.place_for(request, row_ids) else panic("the request is waiting")
     lap(edit since, "ask for a place, {place}")
+  }
+}
+
+fn gather() {
+  var scene = Scene.new()
+  scene.add(Target { id: "tray", accepts: files }, Rect { x: 0.0, y: 0.0, width: 1.0, height: 1.0 })
+  for (picked, added) in [(1, 1_000), (count, 100)] {
+    var session = Session.new()
+    items = List.filled_by(picked, number => Item { id: "file {number}", offers: files })
+    _ = session.start(Payload { source: "disk", items })
+    _ = session.update(scene, Point { x: 0.0, y: 0.0 }, Keys {}, Clock.monotonic())
+
+    var since = Clock.monotonic()
+    for number in picked..picked + added {
+      session.add_item(Item { id: "file {number}", offers: files })
+    }
+
+    lap(edit since, "add an item, up to {session.feedback().badge}", calls: added)
   }
 }
