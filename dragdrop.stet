@@ -133,6 +133,13 @@ pub fn Session.start(edit self, take payload: Payload) -> List<Notice> fails Sta
 // Puts one more of the source's items at the end of the payload. The drag stays where it is, so no
 // target is told anything, but the feedback follows at once. A refusal changes nothing.
 pub fn Session.add_item(edit self, take item: Item) fails AddError {
+  claim succeeds == (old self).can_add(old item)
+  claim if fails { identical(self, old self) }
+  claim identical(@transfers, old @transfers) and tells_targets([], old self, self)
+  claim if succeeds {
+    old @drag is some(before) and @drag is some(drag) and drag.has_added(old item, before)
+  }
+
   edit drag = @drag else fail :no_drag
   if drag.payload.items.any(held => held.id == item.id) { fail :duplicate_item(item.id) }
 
@@ -176,8 +183,11 @@ pub fn Session.update(
 
   claim @drag?.payload == (old @drag)?.payload and @untold is none
   claim if @drag is none { only_hovers(result) }
+  claim if @pause() is some(pause) { @reaches(pause.container) }
   claim if @drag is some(drag) {
     is_reachable_part(drag.path, scene.targets_at(pointer), drag.payload.items, @transfers)
+      and drag.has_told_targets()
+      and drag.has_seen(scene, pointer)
       and drag.is_aimed(scene, pointer)
       and drag.wanted == keys.wanted_effect(@options.convention)
   }
@@ -212,7 +222,13 @@ pub fn Session.wake_at(self) -> MonotonicTime? {
 pub fn Session.feedback(self) -> Feedback {
   claim (result.badge == :hidden) == (@drag is none)
   claim if result.badge is :allowed(_, _, offered) { offered == @drag?.payload.items.size }
-  claim result.opening == @pause()?.container
+  claim result.opening
+    == if @pause() is some(pause) and @reaches(pause.container) {
+      some(pause.container)
+    } else {
+      none
+    }
+
   claim (result.badge is :allowed(_, _, _))
     == (@drag?.agreed is some(plan) and (plan.deliveries.size > 0 or @drag?.landing is not none))
 
@@ -411,6 +427,10 @@ internal spec fn Session.held(self) -> Payload? { @drag?.payload }
 
 internal spec fn Session.pause(self) -> Pause? { @drag?.opener.pause }
 
+spec fn Session.reaches(self, id: Text) -> Bool {
+  @drag is some(drag) and any target in drag.path { target.id == id }
+}
+
 spec fn Session.has_paused_over(self, container: Text, now: MonotonicTime) -> Bool {
   @drag is some(drag) and drag.opener.has_waited(container, now)
 }
@@ -433,6 +453,14 @@ spec fn Session.is_filling_any(self, payload: Payload) -> Bool {
   any item in payload.items {
     any id in item.own_targets { @transfers.is_receiving(id) }
   }
+}
+
+spec fn Session.can_add(self, item: Item) -> Bool {
+  held = @held() else return false
+  alone = Payload { source: held.source, items: [item] }
+  (every other in held.items { other.id != item.id })
+    and not @is_moving_any(alone)
+    and not @is_filling_any(alone)
 }
 
 // Whether this request is part of what has been negotiated for the drag.

@@ -1,12 +1,13 @@
 // Laws about a session's whole life, whatever calls are made and in whatever order. This file is
 // only here for its proofs, and the package's users can't import it.
 
-import ./dragdrop { Keys, Notice, Options, Payload, Point, Request, Scene, Session }
+import ./dragdrop { Item, Keys, Notice, Options, Payload, Point, Request, Scene, Session }
 import ./src/notice { entries, exits }
 import ./src/opener { distance }
 
 pub type Call =
   | start(Payload)
+  | add_item(Item)
   | update(Scene, Point, Keys, MonotonicTime)
   | cancel
   | drop
@@ -52,7 +53,8 @@ pub fn only_a_first_receipt_removes(options: Options, calls: [Call], request: Re
   is_removed == (request.effect == :move and was_asked and not was_settled)
 }
 
-// Letting go only fetches items of the last payload that `start` was given, accepted or not.
+// Letting go only fetches items of the last payload that `start` was given, accepted or not, and
+// those that were added since.
 pub fn only_the_last_pick_up_drops(
   options: Options,
   earlier: [Call],
@@ -62,15 +64,18 @@ pub fn only_the_last_pick_up_drops(
   proved require every call in later { call is not :start(_) }
   claim every request: Request {
     if result.has(:fetch(request)) {
-      request.source == payload.source and any item in payload.items { item.id == request.item }
+      request.source == payload.source and is_gathered(request.item, payload, later)
     }
   }
 
   var session = Session.new(options)
   for call in earlier { _ = make(edit session, call) }
   _ = make(edit session, :start(payload))
-  for call in later {
-    invariant if session.held() is some(held) { held == payload }
+  for at, call in later {
+    invariant if session.held() is some(held) {
+      held.source == payload.source
+        and every item in held.items { is_gathered(item.id, payload, later[..at]) }
+    }
 
     _ = make(edit session, call)
   }
@@ -78,7 +83,19 @@ pub fn only_the_last_pick_up_drops(
   session.drop()
 }
 
-pub data Movement { scene: Scene, pointer: Point, keys: Keys, now: MonotonicTime }
+spec fn is_gathered(id: Text, payload: Payload, calls: [Call]) -> Bool {
+  (any item in payload.items { item.id == id })
+    or any call in calls { call is :add_item(item) and item.id == id }
+}
+
+// An update, and the items that are added just before it.
+pub data Movement {
+  added: List<Item>,
+  scene: Scene,
+  pointer: Point,
+  keys: Keys,
+  now: MonotonicTime,
+}
 
 // Returns what a drag's last movement tells the targets. It only opens a container if the pointer
 // has stayed by one spot on it for the whole delay, and nothing before this drag counts toward
@@ -120,6 +137,12 @@ pub fn only_a_pause_opens(
     }
 
     spec before = session.pause()
+    for item in each.added {
+      invariant identical(session.pause(), before)
+
+      session.add_item(item) catch _ {}
+    }
+
     told = session.update(each.scene, each.pointer, each.keys, each.now)
     spec goes_on = before is some(pause)
       and distance(pause.anchor, each.pointer) <= options.pause_drift
@@ -149,6 +172,10 @@ fn settles(call: Call, request: Request) -> Bool {
 fn make(edit session: Session, call: Call) -> List<Notice> {
   match call {
     :start(payload) => session.start(payload) catch _ { [] }  // A refused start tells nobody.
+    :add_item(item) => {
+      session.add_item(item) catch _ {}
+      []
+    }
     :update(scene, pointer, keys, now) => session.update(scene, pointer, keys, now)
     :cancel => session.cancel()
     :drop => session.drop()

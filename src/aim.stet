@@ -10,6 +10,8 @@ import ./target { Target }
 pub type Aim { pointer: Point, lists: Map<Text, Frozen<RowList>> }
 
 pub fn Aim.new(scene: Scene, pointer: Point, path: [Target]) -> Aim {
+  claim result.is_from(scene, pointer, path)
+
   var lists = Map<Text, Frozen<RowList>>()
   for target in path {
     if scene.list_of(target.id) is some(list) { lists[target.id] = list }
@@ -22,4 +24,9 @@ pub fn Aim.new(scene: Scene, pointer: Point, path: [Target]) -> Aim {
 pub fn Aim.landing_for(self, plan: Plan) -> Landing? {
   landing = Landing.new(try @lists.get(plan.target), @pointer, plan.at_home)
   if plan.deliveries.is_empty() and not landing.changes_order() { none } else { landing }
+}
+
+pub spec fn Aim.is_from(self, scene: Scene, pointer: Point, path: [Target]) -> Bool {
+  identical(@pointer, pointer)
+    and every target in path { identical(@lists.get(target.id), scene.list_of(target.id)) }
 }

@@ -33,7 +33,11 @@ pub type Drag {
   // The plan is never out of date.
   claim @agreed == negotiate(@payload, @path, @wanted)
   claim every id: Text {
-    @hover.entered.has(id) == any target in @path { target.id == id }
+    if any target in @path { target.id == id } {
+      @hover.entered.has(id)
+    } else {
+      @owes_left or not @hover.entered.has(id)
+    }
   }
   claim every id: Text { @own_targets.has(id) == is_own_target(@payload.items, id) }
   claim if @landing is some(landing) {
@@ -54,7 +58,7 @@ pub fn Drag.move_over(
   transfers: Transfers,
 ) -> List<Notice> {
   claim is_reachable_part(@path, scene.targets_at(pointer), @payload.items, transfers)
-  claim @is_aimed(scene, pointer)
+  claim @is_aimed(scene, pointer) and @has_seen(scene, pointer) and @has_told_targets()
   claim @wanted == wanted and @payload == old @payload
   claim reports_change(result, old @hover.entered, @hover.entered)
   claim every notice in result { notice is :entered(_) | :left(_) }
@@ -82,6 +86,8 @@ pub fn Drag.move_over(
 }
 
 pub fn Drag.add_item(edit self, take item: Item) {
+  claim @has_added(old item, old self)
+
   // The button may be released before the next update, and a folder mustn't land in itself.
   @own_targets.extend(item.own_targets)
   if @path.find_where(target => @own_targets.has(target.id)) is some(depth) {
@@ -160,6 +166,33 @@ fn own_targets_of(items: [Item]) -> Set<Text> {
   var ids = Set<Text>()
   for item in items { ids.extend(item.own_targets) }
   ids
+}
+
+// The item is at the end of the payload, and the drag carries on where it was. It only stops
+// reaching the targets that the item bars.
+pub spec fn Drag.has_added(self, item: Item, before: Drag) -> Bool {
+  reach = before.path.find_where(target => is_own_target(@payload.items, target.id))
+  @payload.source == before.payload.source
+    and @payload.items == before.payload.items + [item]
+    and @path == before.path[..(reach else before.path.size)]
+    and @wanted == before.wanted
+    and identical(@hover, before.hover)
+    and identical(@opener, before.opener)
+    and every scene: Scene, pointer: Point {
+      if before.has_seen(scene, pointer) { @has_seen(scene, pointer) and @is_aimed(scene, pointer) }
+    }
+}
+
+// The drag has kept this pointer, and this scene's rows for each target that it reaches.
+pub spec fn Drag.has_seen(self, scene: Scene, pointer: Point) -> Bool {
+  @aim is some(aim) and aim.is_from(scene, pointer, @path)
+}
+
+// The targets that think that the drag is over them are just those that it reaches.
+pub spec fn Drag.has_told_targets(self) -> Bool {
+  every id: Text {
+    @hover.entered.has(id) == any target in @path { target.id == id }
+  }
 }
 
 // The landing is the one for this pointer, and for the winning target's rows in this scene.
