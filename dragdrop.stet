@@ -81,12 +81,12 @@ pub type Session {
   }
 
   claim if @drag is some(drag) {
-    has_distinct_ids(drag.payload.items) and not @is_moving_any(drag.payload)
+    has_distinct_ids(drag.payload.items) and not @transfers.is_moving_any(drag.payload)
   }
 
   // A drop can't go into an original that's leaving, or move one that's receiving.
   claim if @drag is some(drag) {
-    not @is_filling_any(drag.payload) and every target in drag.path {
+    not @transfers.is_filling_any(drag.payload) and every target in drag.path {
       not @transfers.is_leaving(target.id) and not is_own_target(drag.payload.items, target.id)
     }
   }
@@ -115,17 +115,16 @@ pub fn Session.start(edit self, take payload: Payload) -> List<Notice> fails Sta
 
   claim succeeds
     == (has_distinct_ids(old payload.items)
-      and not (old self).is_moving_any(old payload)
-      and not (old self).is_filling_any(old payload))
+      and not (old @transfers).is_moving_any(old payload)
+      and not (old @transfers).is_filling_any(old payload))
 
   // This comes before any refusal, or the next release would drop the earlier items.
   if @drag.take() is some(earlier) { @untold = earlier.hover }
 
   check_ids(payload.items)
-  check_not_tied_up(payload, @transfers)
+  @transfers.check_not_tied_up(payload)
 
   notices = @cancel()
-  prove not @is_moving_any(payload)  // Without this, the session's claim takes a long search.
   @drag = Drag.new(payload, Opener.new(@options.open_delay, @options.pause_drift))
   notices
 }
@@ -144,25 +143,8 @@ pub fn Session.add_item(edit self, take item: Item) fails AddError {
   if drag.payload.items.any(held => held.id == item.id) { fail :duplicate_item(item.id) }
 
   alone = Payload { source: drag.payload.source, items: [item] }
-  check_not_tied_up(alone, @transfers) catch refusal { fail as_add_error(refusal) }
+  @transfers.check_not_tied_up(alone) catch refusal { fail as_add_error(refusal) }
   drag.add_item(item)
-}
-
-fn check_not_tied_up(payload: Payload, transfers: Transfers) fails StartError {
-  // Two moves of one item would leave it in two places and remove it twice. If the second took it
-  // back from its new place, they would remove it from both.
-  moving = transfers.moving_from(payload.source)
-  arrivals = transfers.arrivals()
-  for item in payload.items {
-    is_arriving = arrivals.has((item.id, payload.source))
-      or item.homes.any(home => arrivals.has((item.id, home)))
-    if moving.has(item.id) or is_arriving { fail :still_moving(item.id) }
-  }
-
-  // A folder could be fetched without what's on its way there, and then be removed with it.
-  for item in payload.items {
-    if item.own_targets.any(id => transfers.is_receiving(id)) { fail :still_receiving(item.id) }
-  }
 }
 
 // Call this whenever the pointer, the keys or the scene change, when a transfer finishes, and when
@@ -441,26 +423,12 @@ pub spec fn Session.awaits(self, request: Request) -> Bool { @transfers.awaits(r
 // Whether a transfer's number is used up, so that no later drop can have it.
 pub spec fn Session.has_numbered(self, transfer: Int) -> Bool { transfer < @transfers.next_number }
 
-spec fn Session.is_moving_any(self, payload: Payload) -> Bool {
-  any item in payload.items {
-    @transfers.is_moving(payload.source, item.id)
-      or @transfers.is_arriving(item.id, payload.source)
-      or any home in item.homes { @transfers.is_arriving(item.id, home) }
-  }
-}
-
-spec fn Session.is_filling_any(self, payload: Payload) -> Bool {
-  any item in payload.items {
-    any id in item.own_targets { @transfers.is_receiving(id) }
-  }
-}
-
 spec fn Session.can_add(self, item: Item) -> Bool {
   held = @held() else return false
   alone = Payload { source: held.source, items: [item] }
   (every other in held.items { other.id != item.id })
-    and not @is_moving_any(alone)
-    and not @is_filling_any(alone)
+    and not @transfers.is_moving_any(alone)
+    and not @transfers.is_filling_any(alone)
 }
 
 // Whether this request is part of what has been negotiated for the drag.

@@ -4,7 +4,7 @@ import ./landing { Landing }
 import ./list_drop { ListDrop }
 import ./negotiation { Plan, has_no_repeats }
 import ./notice { Notice, Outcome, Request, fetches, finishes }
-import ./payload { Payload }
+import ./payload { Payload, StartError }
 import ./rows { Place }
 
 // A number is never reused, so a late answer to one drop can't be taken for an answer to the next.
@@ -92,8 +92,41 @@ pub fn Transfers.is_receiving(self, target: Text) -> Bool {
   @open.any((_, transfer) => transfer.route.receiving.has(target))
 }
 
+pub fn Transfers.check_not_tied_up(self, payload: Payload) fails StartError {
+  claim succeeds == not (@is_moving_any(payload) or @is_filling_any(payload))
+
+  // Two moves of one item would leave it in two places and remove it twice. If the second took it
+  // back from its new place, they would remove it from both.
+  moving = @moving_from(payload.source)
+  arrivals = @arrivals()
+  for item in payload.items {
+    is_arriving = arrivals.has((item.id, payload.source))
+      or item.homes.any(home => arrivals.has((item.id, home)))
+    if moving.has(item.id) or is_arriving { fail :still_moving(item.id) }
+  }
+
+  // A folder could be fetched without what's on its way there, and then be removed with it.
+  for item in payload.items {
+    if item.own_targets.any(id => @is_receiving(id)) { fail :still_receiving(item.id) }
+  }
+}
+
+pub spec fn Transfers.is_moving_any(self, payload: Payload) -> Bool {
+  any item in payload.items {
+    @is_moving(payload.source, item.id)
+      or @is_arriving(item.id, payload.source)
+      or any home in item.homes { @is_arriving(item.id, home) }
+  }
+}
+
+pub spec fn Transfers.is_filling_any(self, payload: Payload) -> Bool {
+  any item in payload.items {
+    any id in item.own_targets { @is_receiving(id) }
+  }
+}
+
 // The items of a source whose moves haven't been answered yet.
-pub fn Transfers.moving_from(self, source: Str) -> Set<Text> {
+fn Transfers.moving_from(self, source: Str) -> Set<Text> {
   claim every item: Text { result.has(item) == @is_moving(source, item) }
 
   var items = Set<Text>()
@@ -118,7 +151,7 @@ fn Transfer.moving_from(self, source: Str) -> List<Text> {
 }
 
 // The item and the target of each move that hasn't been answered yet.
-pub fn Transfers.arrivals(self) -> Set<(Text, Text)> {
+fn Transfers.arrivals(self) -> Set<(Text, Text)> {
   claim every item: Text, target: Text { result.has((item, target)) == @is_arriving(item, target) }
 
   var pairs = Set<(Text, Text)>()
