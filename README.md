@@ -38,12 +38,13 @@ demo/main.stet handles every notice, and is the one to start from. Build it with
 `stet build demo/main.stet -o tmp/demo`.
 
 ## Calls
-Keep one `Session` for as long as the program runs, and don't copy it. Each call that changes it
-returns notices, to be delivered in order.
+Keep one `Session` for as long as the program runs, and don't copy it. Deliver the notices that its
+calls return, in order.
 
 | When | Call | Notices |
 |-|-|-|
 | A drag begins | `start(payload)` | `left`, if an earlier drag's targets weren't told |
+| Another item joins the drag | `add_item(item)` | None |
 | The pointer, keys or scene change, a transfer finishes, or `wake_at()` comes | `update(scene, pointer, keys, now)` | `left`, `entered`, `open` |
 | The button is released | `drop()` | `left`, `dropped`, `reorder`, `fetch` |
 | Escape is pressed, or the pointer is lost | `cancel()` | `left` |
@@ -72,6 +73,29 @@ folder's window and that folder's entry in a sidebar. A target inside a home isn
 If an item is itself a target, as a folder is, list that target in the item's `own_targets`, along
 with any of its contents that are shown elsewhere in the scene. No drag reaches those targets while
 the item is being dragged, or until a transfer that moves it has finished.
+
+## Adding an item
+`session.add_item(item)` puts one more item at the end of the payload, as when a second finger taps
+a card. It has the drag's source, and is fetched, reordered, removed and reported like the rest. It
+can't be taken out again.
+
+The drag carries on where it is. No target is told anything, so the call returns nothing. A pause
+keeps its time, and a container that has opened doesn't open again. Draw `feedback()` again at once:
+the target, effect, formats, place and line are chosen afresh from all the items, by the latest
+update's pointer, keys and scene. Before the first update, the badge refuses.
+
+A refusal changes nothing, so unlike a refused `start`, it doesn't end the drag.
+
+| `AddError` | When |
+|-|-|
+| `no_drag` | There's no drag |
+| `duplicate_item(id)` | The payload already has that id |
+| `still_moving(id)` | An earlier drop is still moving the item, as for `start` |
+| `still_receiving(id)` | An earlier drop is still putting something in it |
+
+If the drag is over one of the added item's `own_targets`, only the targets around that one can take
+the drop. It and those inside it get their `left` from the next `update`, or when the drag ends. A
+pause over one of them keeps its `wake_at()`, but is no longer shown, and opens nothing.
 
 ## Lists
 `scene.add(target, bounds, list: Layout { direction: :down, rows })` makes a target a list, which
@@ -137,6 +161,10 @@ of items times the number of formats that the target lists. Over a list of 100,0
 takes about 0.1 ms. If nearly all of them are being dragged it takes 1 ms, or 8 ms when it reaches
 the list. Adding that list to a scene takes 2 ms, and each `place_for` reads all its rows, in 5 ms.
 
+Each `add_item` looks at all the items, which takes 0.05 ms for 1,000 and 6 ms for 100,000, or 15 ms
+more if 100,000 requests are waiting. So give a large selection to `start`: adding 10,000 items one
+by one takes 3 seconds, and 40,000 take a minute.
+
 ## What's proved
 **Choosing**
 - The targets under the pointer are the ones that your calls of `add` describe: at each level, the
@@ -151,12 +179,20 @@ the list. Adding that list to a scene takes 2 ms, and each `place_for` reads all
 - The keys mean what the table says, in every combination. If they ask for an effect, no other is
   chosen. Effects and formats are preferred, and format names are matched, as described above.
 
+**Adding**
+- An addition is refused in just the four cases above, and then changes nothing.
+- Otherwise the item goes at the end of the payload, and the others stay as they were. The targets
+  that have been entered, the pause, the containers that have opened and the transfers don't change.
+- The target, effect, formats, place and line then follow the same rules as after an update, for all
+  the items, among the targets that the latest update reached and no added item has barred.
+
 **Dropping**
 - A drop goes to the highlighted target and to no other, with the badge's effect and its number of
   items, fetched or reordered. If the badge refuses, nothing is fetched or reordered.
 - No request moves an item to one of its homes.
-- A drop only fetches items of the payload that `start` was last given. If that was refused, the
-  badge is hidden, nothing opens or is fetched, and no transfer changes.
+- A drop only fetches items of the payload that `start` was last given, and those added since. If
+  that payload was refused, the badge is hidden, nothing opens or is fetched, and no transfer
+  changes.
 - Only `confirm` tells a source to remove anything. After any series of calls, it does so exactly
   when its request is a move that the session made, and that wasn't already answered or abandoned.
   It removes that one item.
@@ -197,7 +233,7 @@ and the three lists in a `finished` notice, which error a refusal gives, the def
 that the drift allowed is a circle. Generated drags are compared with three slow models: one of the
 choice of target, effect and format, one of every notice in a series of calls, and one of a drop on
 a list that keeps changing. Others overlap on a simulated disk, which must lose nothing, and on a
-board, which must end with each card in one list.
+board, which must end with each card in one list. All of these add items along the way.
 test/large.sh runs the benchmark, test/growth.sh makes each kind of list very long, and each fails
 if it takes 30 seconds.
 
