@@ -88,7 +88,7 @@ proof fn is_already_split(ids: [Text], goes_first: fn(Text) -> Bool, goes_last: 
   } {
     split = ids.find_where(goes_last) else ids.size
     filter_all(ids[..split], goes_first)
-    filter_none(ids[split..], goes_first)
+    filter_none(ids[split..], goes_first)  // Each filter keeps one side, and none of the other.
     filter_none(ids[..split], goes_last)
     filter_all(ids[split..], goes_last)
     filter_join(ids[..split], ids[split..], goes_first)
