@@ -174,21 +174,24 @@ by one takes 3 seconds, and 40,000 take a minute.
   the targets inside them. It never enters, opens or drops on any other.
 - Of those that it reaches, the innermost willing one wins. It's asked to fetch every item that it
   can take with the chosen effect, once each, in a format that both sides allow with that effect.
-  A move leaves out just the items that have it as a home, and if that leaves none, there's a drop
-  exactly when reordering them would change a list's order.
+- The one exception is that a move doesn't fetch items that have the winner as a home. If that leaves
+  nothing to fetch, there's a drop exactly when it would change a list's order.
 - The keys mean what the table says, in every combination. If they ask for an effect, no other is
   chosen. Effects and formats are preferred, and format names are matched, as described above.
+  Case is only ignored for the letters A to Z.
 
 **Adding**
-- An addition is refused in just the four cases above, and then changes nothing.
+- An addition is refused in just the four cases of `AddError`, and then changes nothing.
 - Otherwise the item goes at the end of the payload, and the others stay as they were. The targets
   that have been entered, the pause, the containers that have opened and the transfers don't change.
-- The target, effect, formats, place and line then follow the same rules as after an update, for all
-  the items, among the targets that the latest update reached and no added item has barred.
+- The target, effect, formats, place and line are then chosen from all the items, by the same rules
+  as in an update. The choice is among the targets that the latest update reached, except an added
+  item's `own_targets` and those inside them.
 
 **Dropping**
-- A drop goes to the highlighted target and to no other, with the badge's effect and its number of
-  items, fetched or reordered. If the badge refuses, nothing is fetched or reordered.
+- A drop goes to the highlighted target and to no other. It fetches or reorders as many items as the
+  badge shows, and each request has the badge's effect. If the badge refuses, nothing is fetched or
+  reordered.
 - No request moves an item to one of its homes.
 - A drop only fetches items of the payload that `start` was last given, and those added since. If
   that payload was refused, the badge is hidden, nothing opens or is fetched, and no transfer
@@ -197,9 +200,10 @@ by one takes 3 seconds, and 40,000 take a minute.
   when its request is a move that the session made, and that wasn't already answered or abandoned.
   It removes that one item.
 - A session never has two moves of the same id from the same source waiting for an answer. Nor does
-  it fetch an item while an unanswered move is taking that id to one of the item's homes.
-- No unfinished transfer moves a folder while another is putting something in it, at any depth. That
-  goes by the folder's `own_targets`, and by how the targets were nested at the drop.
+  it fetch an item while an unanswered move is taking that id to one of the item's homes. But an
+  item that two sources show can be moved from both at once, and each is then told to remove it.
+- No unfinished transfer moves a folder while another is putting something in one of the folder's
+  `own_targets`, or in a target that was inside one in the scene of that other drop.
 - A transfer gets one `finished`, from the call that leaves none of its requests waiting.
 - A target is told once each time a drag enters it, and once each time one leaves or drops. After
   any series of calls that ends in `drop` or `cancel`, those two counts are equal.
@@ -209,11 +213,13 @@ by one takes 3 seconds, and 40,000 take a minute.
   scene. Each request, and a `reorder`, has the place that the feedback showed.
 - A `reorder` has just the rows described above, in the list's order, and none of them is fetched.
   A drop that fetches nothing changes no transfer.
-- Obeying it brings those rows together at the line. No row is lost or repeated, and the others keep
-  their order.
-- `place_for` answers just the waiting requests that have a place, by the four rules above.
-- If nothing else changes the list, and the stored items' ids weren't rows, each answer keeps them
-  together at the line, after the reordered rows and in the order of the drop's requests.
+- If the list hasn't changed since the latest update, obeying a `reorder` brings its rows together at
+  the line. No row is lost or repeated, and the others keep their order.
+- `place_for` answers just the waiting requests that have a place. It follows the four rules for late
+  arrivals, with the items in the order of the drop's requests.
+- Its answers keep the stored items together at the line, in that order, after the reordered rows.
+  That holds if each item keeps its id, that id wasn't already a row, and nothing else changes the
+  list.
 
 **Opening**
 - A container is told to open only if, for the whole delay, every update of this drag has found the
@@ -225,16 +231,23 @@ None of the package's own indexes or sums can panic, short of 2^63 drops.
 
 **Where the proofs stop.** They cover the notices that one session returns. Your program has to
 deliver them, list an item's `own_targets` and `homes`, end each drag, and confirm only what it has
-stored. A far edge is `x + width` or `y + height` as floats round it, and likewise a row's middle. A
+stored. A subfolder in a window of its own only counts as inside a folder if it's in that folder's
+`own_targets`. So list it even if its window is closed at the pick-up, or what's dropped there could
+be removed along with the folder.
+
+A far edge is `x + width` or `y + height` as floats round it, and likewise a row's middle. A
 distance is what std's `hypot` returns.
 
-**Only tested:** the order of notices, and so that requests follow the payload's order, the source
-and the three lists in a `finished` notice, which error a refusal gives, the default options, and
-that the drift allowed is a circle. Generated drags are compared with three slow models: one of the
-choice of target, effect and format, one of every notice in a series of calls, and one of a drop on
-a list that keeps changing. Others overlap on a simulated disk, which must lose nothing, and on a
-board, which must end with each card in one list. All of these add items along the way.
-test/large.sh runs the benchmark, test/growth.sh makes each kind of list very long, and each fails
-if it takes 30 seconds.
+**Only tested**
+- The order of notices, including that a drop's requests follow the payload's order.
+- That the badge shows a move when a drop would only reorder.
+- The source and the three lists in a `finished` notice.
+- Which error a refusal gives, the default options, and that the drift allowed is a circle.
+
+Generated drags are compared with three slow models: one of the choice of target, effect and format,
+one of every notice in a series of calls, and one of a drop on a list that keeps changing. Others
+overlap on a simulated disk, which must lose nothing, and on a board, which must end with each card
+in one list. All of these add items along the way. test/large.sh runs the benchmark, test/growth.sh
+makes each kind of list very long, and each fails if it takes 30 seconds.
 
 **Checked at run time:** the delay and the drift in `Options` can't be negative.
