@@ -53,6 +53,42 @@ pub fn only_a_first_receipt_removes(options: Options, calls: [Call], request: Re
   is_removed == (request.effect == :move and was_asked and not was_settled)
 }
 
+// While a move is unanswered, its item is in no drag from a view that shares one of its homes,
+// whether by a pick-up or by an addition.
+pub fn a_moving_item_is_never_dragged(
+  options: Options,
+  earlier: [Call],
+  later: [Call],
+  request: Request,
+) -> ProofOnly<Bool> {
+  claim result
+
+  var session = Session.new(options)
+  for call in earlier { _ = make(edit session, call) }
+  spec dropped = session.held()
+  if request.effect != :move or not session.drop().has(:fetch(request)) { return proof_only(true) }
+
+  for call in later { _ = make(edit session, call) }
+  proof_only(
+    if session.awaits(request) and dropped is some(first) and session.held() is some(second) {
+      not share_item(first, second, request.item)
+    } else {
+      true
+    }
+  )
+}
+
+// Both have an item of this id, and those have a home in common.
+spec fn share_item(first: Payload, second: Payload, id: Text) -> Bool {
+  any one in first.items {
+    one.id == id and any other in second.items {
+      other.id == id and any home in one.homes + [first.source] {
+        home == second.source or other.homes.has(home)
+      }
+    }
+  }
+}
+
 // Letting go only fetches items of the last payload that `start` was given, accepted or not, and
 // those that were added since.
 pub fn only_the_last_pick_up_drops(

@@ -7,14 +7,13 @@ import ./board { card, hover, hover_at, list, put_at, scene_with }
 type Card = milk | eggs
 type Column = todo | done | later
 
-// A list's source either has the list's id, or has one of its own and names the list as a home.
-type Naming = by_source | by_homes
+// A card is picked up from its list, or from another view, which names the list as a home.
+type View = its_list | search | recent
 
 // A drop on a list's tab goes into the list. Only one among its rows has a place.
 type Part = body | tab | first_row | below_rows
 
 type Board {
-  naming: Naming,
   // Each card that's showing, with its list.
   cards: List<(Text, Text)> = [("milk", "todo"), ("eggs", "todo")],
   waiting: List<Request> = [],
@@ -46,10 +45,18 @@ fn Board.deliver(edit self, notices: [Notice]) {
 }
 
 // Picks up whichever of these cards are showing in the list, and adds one just before the drop.
-fn Board.drag(edit self, chosen: [Card], added: Card?, from: Column, onto: Column, part: Part) {
+fn Board.drag(
+  edit self,
+  chosen: [Card],
+  added: Card?,
+  from: Column,
+  view: View,
+  onto: Column,
+  part: Part,
+) {
   var source: Text = from.name, homes: List<Text> = ["{from} tab"]
-  if @naming == :by_homes {
-    source = "{from} view"
+  if view != :its_list {
+    source = "{from} {view}"
     homes.push(from.name)
   }
 
@@ -87,16 +94,17 @@ fn Board.answer(edit self, at: Int, has_room: Bool) {
 type Pick = Int where 0 <= it <= 3
 
 type Step =
-  | drag(List<Card>, added: Card?, from: Column, onto: Column, Part)
+  | drag(List<Card>, added: Card?, from: Column, View, onto: Column, Part)
   | store(Pick)
   | confirm(Pick)
   | decline(Pick)
 
-test "after any series of moves, each card is in one list" (naming: Naming, steps: List<Step>) {
-  var board = Board { naming }
+test "after any series of moves, each card is in one list" (steps: List<Step>) {
+  var board = Board {}
   for step in steps {
     match step {
-      :drag(chosen, added, from, onto, part) => board.drag(chosen, added, from, onto, part)
+      :drag(chosen, added, from, view, onto, part) =>
+        board.drag(chosen, added, from, view, onto, part)
       _ if board.waiting.is_empty() => {}
       :store(pick) => board.store(board.waiting[pick % board.waiting.size])
       :confirm(pick) => board.answer(pick % board.waiting.size, has_room: true)

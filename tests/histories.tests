@@ -50,7 +50,15 @@ fn homes_of(item: Item, source: Text) -> List<Text> { item.homes + [source] }
 fn Model.is_moving(self, source: Text, item: Item) -> Bool {
   @waiting()
     .filter(each => each.effect == :move and each.item == item.id)
-    .any(each => each.source == source or homes_of(item, source).has(each.target))
+    .flat_map(each => @homes_at_drop(each) + [each.target])
+    .any(place => homes_of(item, source).has(place))
+}
+
+fn Model.homes_at_drop(self, request: Request) -> List<Text> {
+  payload = @dropped[request.transfer - 1]
+  payload.items
+    .filter(item => item.id == request.item)
+    .flat_map(item => homes_of(item, payload.source))
 }
 
 fn Model.refusal_to_add(self, item: Item) -> AddError? {
@@ -116,11 +124,14 @@ fn Model.outcome(self, transfer: Int) -> Outcome {
   Outcome { transfer, source: payload.source, received, left_behind }
 }
 
-// No target can take "f". The camera's "a" and "c" are shown in the window.
+// No target can take "f". The camera's "a" and "c" are shown in the window, and so is the "a"
+// in "trips". The camera's "b" is the disk's.
 fn payload_of(source: Source, selection: Selection) -> Payload {
   items = selection.items.words().map(id => match id {
     "f" => file(id, [])
     "a" | "c" if source == :camera => Item { ..file(id), homes: ["window"] }
+    "a" if source == :trips => Item { ..file(id), homes: ["album", "window"] }
+    "b" if source == :camera => Item { ..file(id), homes: ["disk"] }
     else => file(id)
   })
 
