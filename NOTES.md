@@ -1,13 +1,7 @@
 # Notes
 
 ## Open questions for the owner
-- **May adding an item be refused for the other reasons that picking it up would be?** The ticket
-  lists two refusals. Here it's also refused while an earlier drop is still moving the item, or
-  putting something in it, since accepting it would break rule 3 or 8.
-- **What if I add a folder that the drag is over?** The ticket keeps the drag over the same targets,
-  but rule 6 keeps a folder out of itself. Here it's added, and the drop goes to the targets around
-  it at once. It and the targets inside it are told that the drag left by the next update, or when
-  the drag ends. A pause over one of them keeps its time to wake, but isn't shown and opens nothing.
+None.
 
 ## Rules that must always hold
 1. My drop goes to the innermost target under the pointer that is willing to take it, or nowhere if
@@ -29,6 +23,8 @@
     items keep the payload's order however they arrive, so long as their arrival can be recognized.
 13. Adding an item never takes another out of the payload, or changes their order.
 14. A refused addition changes nothing, and I can carry on with the drag that I had.
+15. An item that I'm moving can't be picked up again from any view that shares one of its homes, so
+    it's removed once.
 
 ## Other rules
 - Every target under the pointer is told that the drag entered, even one that's unwilling.

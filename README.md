@@ -57,10 +57,14 @@ open, and a list's place and line. Requests can be answered in any order, even d
 They never time out, and `finished` follows the last answer.
 
 `start` fails if two items share an id, or an earlier drop is still moving one of them or putting
-something in it. An item is still moving while an unanswered move is taking its id from its source,
-or from any source to one of its homes. After any refusal, an earlier drag has ended: the badge is
-hidden at once, and its targets get their `left` from the next `update`, `drop`, `cancel` or
-successful `start`. Transfers under way aren't touched.
+something in it. After any refusal, an earlier drag has ended: the badge is hidden at once, and its
+targets get their `left` from the next `update`, `drop`, `cancel` or successful `start`. Transfers
+under way aren't touched.
+
+**An item is still moving** while an unanswered move is taking the same item anywhere, or is taking
+its id from any source to one of its homes. Two items are the same if they have the same id and
+share a home, counting each one's source among its homes. It's free once its own request is
+confirmed, declined or abandoned. A copy, a link or a reorder never holds it.
 
 **Confirming a move says that the original can go.** So `decline` if the original has been changed
 or replaced since it was fetched. An item that gets a new id on arrival can't be recognized as still
@@ -165,6 +169,10 @@ Each `add_item` looks at all the items, which takes 0.05 ms for 1,000 and 6 ms f
 more if 100,000 requests are waiting. So give a large selection to `start`: adding 10,000 items one
 by one takes 3 seconds, and 40,000 take a minute.
 
+## Limits
+- **Items that share no home can't be recognized as the same.** If two views show one file and name
+  no home in common, it can be moved from both at once, and each is then told to remove it.
+
 ## What's proved
 **Choosing**
 - The targets under the pointer are the ones that your calls of `add` describe: at each level, the
@@ -199,9 +207,9 @@ by one takes 3 seconds, and 40,000 take a minute.
 - Only `confirm` tells a source to remove anything. After any series of calls, it does so exactly
   when its request is a move that the session made, and that wasn't already answered or abandoned.
   It removes that one item.
-- A session never has two moves of the same id from the same source waiting for an answer. Nor does
-  it fetch an item while an unanswered move is taking that id to one of the item's homes. But an
-  item that two sources show can be moved from both at once, and each is then told to remove it.
+- While a move is unanswered, no drag holds an item of its id that shares a home with the one that's
+  moving, counting each one's source. Nor does a session fetch an item while an unanswered move is
+  taking that id to one of the item's homes. Nothing else makes an item count as still moving.
 - No unfinished transfer moves a folder while another is putting something in one of the folder's
   `own_targets`, or in a target that was inside one in the scene of that other drop.
 - A transfer gets one `finished`, from the call that leaves none of its requests waiting.

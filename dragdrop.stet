@@ -19,7 +19,9 @@ import ./src/rows
 import ./src/scene
 import ./src/target
 import ./src/terms
-import ./src/transfers { Transfers, keeps_routes, only_finishes, removes_just, reports_ends }
+import ./src/transfers {
+  Transfers, keeps_routes, only_finishes, removes_just, reports_ends, ties_homes,
+}
 
 pub type AddError = payload.AddError
 pub type Convention = keys.Convention
@@ -295,6 +297,9 @@ pub fn Session.drop(edit self) -> List<Notice> {
     }
   }
 
+  claim @transfers.next_number >= old @transfers.next_number
+  claim if old @drag is some(drag) { ties_homes(old @transfers, @transfers, drag.payload) }
+
   // The rows that the latest update found are reordered, and none of them is fetched.
   claim every notice in result {
     if notice is :reorder(list, items, place) {
@@ -419,6 +424,10 @@ spec fn Session.has_paused_over(self, container: Text, now: MonotonicTime) -> Bo
 
 // Whether a drop made this request, and it hasn't been answered or abandoned.
 pub spec fn Session.awaits(self, request: Request) -> Bool { @transfers.awaits(request) }
+
+internal spec fn Session.ties(self, request: Request, target: Text) -> Bool {
+  @transfers.ties(request, target)
+}
 
 // Whether a transfer's number is used up, so that no later drop can have it.
 pub spec fn Session.has_numbered(self, transfer: Int) -> Bool { transfer < @transfers.next_number }

@@ -60,32 +60,29 @@ pub fn a_moving_item_is_never_dragged(
   earlier: [Call],
   later: [Call],
   request: Request,
+  home: Text,
 ) -> ProofOnly<Bool> {
   claim result
 
   var session = Session.new(options)
   for call in earlier { _ = make(edit session, call) }
-  spec dropped = session.held()
+  spec was_home = holds_from(session, request.item, home)
   if request.effect != :move or not session.drop().has(:fetch(request)) { return proof_only(true) }
 
-  for call in later { _ = make(edit session, call) }
-  proof_only(
-    if session.awaits(request) and dropped is some(first) and session.held() is some(second) {
-      not share_item(first, second, request.item)
-    } else {
-      true
-    }
-  )
+  for call in later {
+    invariant session.has_numbered(request.transfer)
+    invariant if was_home and session.awaits(request) { session.ties(request, home) }
+
+    _ = make(edit session, call)
+  }
+
+  proof_only(not (was_home and session.awaits(request) and holds_from(session, request.item, home)))
 }
 
-// Both have an item of this id, and those have a home in common.
-spec fn share_item(first: Payload, second: Payload, id: Text) -> Bool {
-  any one in first.items {
-    one.id == id and any other in second.items {
-      other.id == id and any home in one.homes + [first.source] {
-        home == second.source or other.homes.has(home)
-      }
-    }
+// Whether the drag has an item of this id that has this home, counting its source as one.
+spec fn holds_from(session: Session, id: Text, home: Text) -> Bool {
+  session.held() is some(payload) and any item in payload.items {
+    item.id == id and (home == payload.source or item.homes.has(home))
   }
 }
 
@@ -206,6 +203,16 @@ fn settles(call: Call, request: Request) -> Bool {
 }
 
 fn make(edit session: Session, call: Call) -> List<Notice> {
+  claim every request: Request, target: Text {
+    if (old session).has_numbered(request.transfer) {
+      session.has_numbered(request.transfer)
+        and if session.awaits(request) {
+          (old session).awaits(request)
+            and session.ties(request, target) == (old session).ties(request, target)
+        }
+    }
+  }
+
   match call {
     :start(payload) => session.start(payload) catch _ { [] }  // A refused start tells nobody.
     :add_item(item) => {

@@ -4,7 +4,7 @@ import ./landing { Landing }
 import ./list_drop { ListDrop }
 import ./negotiation { Plan, has_no_repeats }
 import ./notice { Notice, Outcome, Request, fetches, finishes }
-import ./payload { Payload, StartError }
+import ./payload { Item, Payload, StartError, has_distinct_ids }
 import ./rows { Place }
 
 // A number is never reused, so a late answer to one drop can't be taken for an answer to the next.
@@ -41,6 +41,8 @@ pub data Route {
 type Transfer {
   source: Text,
   route: Route,
+  // The homes that each moved item named, if it named any.
+  homes: Map<Text, List<Text>>,
   on_list: ListDrop?,
   // Every item of the payload, even those that the target didn't ask for.
   items: List<Text>,
@@ -56,25 +58,27 @@ pub spec fn Transfers.awaits(self, request: Request) -> Bool {
 
 pub spec fn Transfers.on_list(self, number: Int) -> ListDrop? { @open.get(number)?.on_list }
 
-pub spec fn Transfers.is_moving(self, source: Str, item: Text) -> Bool {
-  any _, transfer in @open { transfer.is_moving(source, item) }
+// Whether an unanswered move is taking an item of this id to this target, or away from it.
+pub spec fn Transfers.is_moving(self, item: Text, target: Text) -> Bool {
+  any _, transfer in @open { transfer.is_moving(item, target) }
 }
 
-spec fn Transfer.is_moving(self, source: Str, item: Text) -> Bool {
-  any request in @awaited {
-    request.effect == :move and request.source == source and request.item == item
-  }
+spec fn Transfer.is_moving(self, item: Text, target: Text) -> Bool {
+  any request in @awaited { request.item == item and @ties(request, target) }
 }
 
-// Whether an unanswered move, from any source, is taking an item of this id to the target.
-pub spec fn Transfers.is_arriving(self, item: Text, target: Text) -> Bool {
-  any _, transfer in @open { transfer.is_arriving(item, target) }
+// Whether this is an unanswered move, and its item is going to this target or has it as a home.
+pub spec fn Transfers.ties(self, request: Request, target: Text) -> Bool {
+  @open.get(request.transfer) is some(transfer)
+    and transfer.awaited.has(request)
+    and transfer.ties(request, target)
 }
 
-spec fn Transfer.is_arriving(self, item: Text, target: Text) -> Bool {
-  any request in @awaited {
-    request.effect == :move and request.item == item and request.target == target
-  }
+spec fn Transfer.ties(self, request: Request, target: Text) -> Bool {
+  request.effect == :move
+    and (target == request.target
+      or target == request.source
+      or (@homes.get(request.item) is some(homes) and homes.has(target)))
 }
 
 spec fn move_same_item(one: Request, other: Request) -> Bool {
@@ -97,12 +101,12 @@ pub fn Transfers.check_not_tied_up(self, payload: Payload) fails StartError {
 
   // Two moves of one item would leave it in two places and remove it twice. If the second took it
   // back from its new place, they would remove it from both.
-  moving = @moving_from(payload.source)
-  arrivals = @arrivals()
+  moving = @moving(payload.items)
   for item in payload.items {
-    is_arriving = arrivals.has((item.id, payload.source))
-      or item.homes.any(home => arrivals.has((item.id, home)))
-    if moving.has(item.id) or is_arriving { fail :still_moving(item.id) }
+    if moving.has((item.id, payload.source))
+        or item.homes.any(home => moving.has((item.id, home))) {
+      fail :still_moving(item.id)
+    }
   }
 
   // A folder could be fetched without what's on its way there, and then be removed with it.
@@ -113,9 +117,7 @@ pub fn Transfers.check_not_tied_up(self, payload: Payload) fails StartError {
 
 pub spec fn Transfers.is_moving_any(self, payload: Payload) -> Bool {
   any item in payload.items {
-    @is_moving(payload.source, item.id)
-      or @is_arriving(item.id, payload.source)
-      or any home in item.homes { @is_arriving(item.id, home) }
+    @is_moving(item.id, payload.source) or any home in item.homes { @is_moving(item.id, home) }
   }
 }
 
@@ -125,54 +127,51 @@ pub spec fn Transfers.is_filling_any(self, payload: Payload) -> Bool {
   }
 }
 
-// The items of a source whose moves haven't been answered yet.
-fn Transfers.moving_from(self, source: Str) -> Set<Text> {
-  claim every item: Text { result.has(item) == @is_moving(source, item) }
-
-  var items = Set<Text>()
-  for _, transfer in @open {
-    invariant every item: Text {
-      items.has(item)
-        == any number, seen in @open { not _rest.has(number) and seen.is_moving(source, item) }
-    }
-
-    items.extend(transfer.moving_from(source))
+// Pairs each of these items' ids with every target that an unanswered move is taking it to or from.
+fn Transfers.moving(self, items: [Item]) -> Set<(Text, Text)> {
+  claim every item in items {
+    every target: Text { result.has((item.id, target)) == @is_moving(item.id, target) }
   }
 
-  items
-}
-
-fn Transfer.moving_from(self, source: Str) -> List<Text> {
-  claim every item: Text { result.has(item) == @is_moving(source, item) }
-
-  @awaited.filter_map(request => {
-    if request.effect == :move and request.source == source { copy request.item } else { none }
-  })
-}
-
-// The item and the target of each move that hasn't been answered yet.
-fn Transfers.arrivals(self) -> Set<(Text, Text)> {
-  claim every item: Text, target: Text { result.has((item, target)) == @is_arriving(item, target) }
-
   var pairs = Set<(Text, Text)>()
+  if @open.is_empty() { return pairs }
+
+  ids = Set.of(items.map(item => item.id))
   for _, transfer in @open {
-    invariant every item: Text, target: Text {
-      pairs.has((item, target))
-        == any number, seen in @open { not _rest.has(number) and seen.is_arriving(item, target) }
+    invariant every id: Text, target: Text {
+      pairs.has((id, target))
+        == (ids.has(id)
+          and any number, seen in @open { not _rest.has(number) and seen.is_moving(id, target) })
     }
 
-    pairs.extend(transfer.arrivals())
+    transfer.add_moving(ids, edit pairs)
   }
 
   pairs
 }
 
-fn Transfer.arrivals(self) -> List<(Text, Text)> {
-  claim every item: Text, target: Text { result.has((item, target)) == @is_arriving(item, target) }
+fn Transfer.add_moving(self, ids: Set<Text>, edit pairs: Set<(Text, Text)>) {
+  claim every id: Text, target: Text {
+    pairs.has((id, target))
+      == ((old pairs).has((id, target)) or (ids.has(id) and @is_moving(id, target)))
+  }
 
-  @awaited.filter_map(request => {
-    if request.effect == :move { (request.item, request.target) } else { none }
-  })
+  for request in @awaited {
+    invariant every id: Text, target: Text {
+      pairs.has((id, target))
+        == ((old pairs).has((id, target))
+          or (ids.has(id) and any seen in @awaited {
+            not _rest.has(seen) and seen.item == id and @ties(seen, target)
+          }))
+    }
+
+    if request.effect != :move or not ids.has(request.item) { continue }
+    pairs.put((request.item, request.source))
+    pairs.put((request.item, request.target))
+    if @homes.get(request.item) is some(homes) {
+      pairs.extend(homes.map(home => (request.item, home)))
+    }
+  }
 }
 
 // Returns a fetch for each of the plan's deliveries.
@@ -184,7 +183,8 @@ pub fn Transfers.begin(
   take route: Route,
 ) -> List<Notice> {
   proved require not plan.deliveries.is_empty() and has_no_repeats(plan.deliveries)
-  proved require every each in plan.deliveries { not @is_moving(payload.source, each.item) }
+  proved require every each in plan.deliveries { not @is_moving(each.item, payload.source) }
+  proved require has_distinct_ids(payload.items)
   proved require every id in route.leaving { not route.receiving.has(id) and not @is_receiving(id) }
   proved require every id in route.receiving { not @is_leaving(id) }
 
@@ -206,6 +206,7 @@ pub fn Transfers.begin(
       and on_list.fetched == expected.map(request => request.item)
   }
 
+  claim ties_homes(old self, self, payload)
   claim @next_number == old @next_number + 1
   claim every id: Text {
     @is_leaving(id) == ((old self).is_leaving(id) or (old route).leaving.has(id))
@@ -216,15 +217,30 @@ pub fn Transfers.begin(
   notices = requests.map(request => Notice.fetch(request))
   awaited = into_set(requests)
   items = payload.items.map(item => item.id)
+  homes = if plan.effect == :move { named_homes(payload.items) } else { Map() }
   on_list = landing.map(each => ListDrop {
     landing: each,
     fetched: plan.deliveries.map(delivery => delivery.item),
   })
 
-  @open[@next_number] = Transfer { source: payload.source, route, on_list, items, awaited }
+  @open[@next_number] = Transfer { source: payload.source, route, homes, on_list, items, awaited }
 
   @next_number += 1
   notices
+}
+
+fn named_homes(items: [Item]) -> Map<Text, List<Text>> {
+  proved require has_distinct_ids(items)
+  claim every item in items {
+    if result.get(item.id) is some(homes) { homes == item.homes } else { item.homes.is_empty() }
+  }
+
+  var homes = Map<Text, List<Text>>()
+  for item in items {
+    if not item.homes.is_empty() { homes[item.id] = item.homes }
+  }
+
+  homes
 }
 
 // `Set.of` would copy each request, which takes about a third of a large drop's time.
@@ -330,6 +346,24 @@ fn Transfer.reordered(self, item: Text) -> Bool {
   @on_list is some(on_list) and on_list.landing.reorders(item)
 }
 
+// Each new move ties its item to just its target and its homes, and the earlier ones are as they
+// were.
+pub spec fn ties_homes(before: Transfers, after: Transfers, payload: Payload) -> Bool {
+  every request: Request, target: Text {
+    if after.awaits(request) and not before.awaits(request) {
+      every item in payload.items {
+        if item.id == request.item {
+          after.ties(request, target)
+            == (request.effect == :move
+              and (target == request.target or target == payload.source or item.homes.has(target)))
+        }
+      }
+    } else {
+      after.ties(request, target) == before.ties(request, target)
+    }
+  }
+}
+
 // A transfer is said to have finished, once, by the call that leaves none of its requests waiting.
 pub spec fn reports_ends(notices: [Notice], before: Transfers, after: Transfers) -> Bool {
   every number: Int {
@@ -342,6 +376,7 @@ pub spec fn keeps_routes(before: Transfers, after: Transfers) -> Bool {
   every number, transfer in after.open {
     before.open.get(number) is some(earlier)
       and identical(transfer.route, earlier.route)
+      and identical(transfer.homes, earlier.homes)
       and identical(transfer.on_list, earlier.on_list)
   }
 }
