@@ -24,17 +24,27 @@ fn subtree(folders: [Folder], top: Str) -> List<Folder> {
   found
 }
 
-// A tree view, scrolled and folded so that just this folder and those around it are showing.
-fn Drive.scene_showing(self, id: Str) -> Scene {
+// A folder is a target in the tree, and in a window that's only opened after the pick-up.
+type View = tree | window
+
+fn pane_of(id: Str) -> Text { "{id}:pane" }
+
+fn folder_of(target: Str) -> Text { target.cut(':').0 }
+
+// The tree is scrolled and folded so that just this folder and those around it are showing.
+fn Drive.scene_showing(self, id: Str, view: View) -> Scene {
+  bounds = Rect { x: 0.0, y: 0.0, width: 1.0, height: 1.0 }
   var lineage = List<Folder>(), scene = Scene.new()
+  if view == :window {
+    scene.add(folder(pane_of(id)), bounds)
+    return scene
+  }
+
   for each in reverse @folders {
     if each.id == id or each.id == lineage.last()?.parent { lineage.push(each) }
   }
 
-  for each in reverse lineage {
-    scene.add(folder(each.id), Rect { x: 0.0, y: 0.0, width: 1.0, height: 1.0 }, each.parent)
-  }
-
+  for each in reverse lineage { scene.add(folder(each.id), bounds, each.parent) }
   scene
 }
 
@@ -52,15 +62,29 @@ fn Drive.deliver(edit self, notices: [Notice]) {
   }
 }
 
-fn item_for(id: Str) -> Item { Item { ..file(id), own_targets: [id] } }
+fn Drive.parent_of(self, id: Str) -> Text? { @folders.first_where(each => each.id == id)?.parent }
+
+// As README.md says, this lists the targets that are showing.
+fn Drive.item_for(self, id: Str) -> Item {
+  homes: List<Text> = if @parent_of(id) is some(parent) { [parent] } else { [] }
+  Item { ..file(id), own_targets: [id], homes }
+}
 
 // The folder `added` joins the drag just before the drop.
-fn Drive.drag(edit self, ids: [Text], onto: Str, added: Text?, keys: Keys) {
-  items = ids.map(id => item_for(id))
+fn Drive.drag(
+  edit self,
+  ids: [Text],
+  onto: Str,
+  view: View,
+  added: Text? = none,
+  keys: Keys = Keys {},
+) {
+  items = ids.map(id => @item_for(id))
   _ = @session.start(Payload { source: "disk", items }) catch _ { return }
-  _ = @session.update(@scene_showing(onto), Point { x: 0.0, y: 0.0 }, keys, Clock.monotonic())
+  scene = @scene_showing(onto, view)
+  _ = @session.update(scene, Point { x: 0.0, y: 0.0 }, keys, Clock.monotonic())
   if added is some(id) {
-    @session.add_item(item_for(id)) catch _ {}
+    @session.add_item(@item_for(id)) catch _ {}
   }
 
   @deliver(@session.drop())
@@ -68,21 +92,21 @@ fn Drive.drag(edit self, ids: [Text], onto: Str, added: Text?, keys: Keys) {
 
 fn Drive.answer(edit self, at: Int, has_room: Bool) {
   (request, data) = @fetched.remove(at)
-  if not has_room or not @folders.any(each => each.id == request.target) {
+  onto = folder_of(request.target)
+  if not has_room or not @folders.any(each => each.id == onto) {
     @deliver(@session.decline(request))
     return
   }
 
-  suffix = " from {request.transfer}/{request.item}"
-  @folders += data.map(each => Folder {
-    id: each.id + suffix,
-    parent: if each.id == request.item {
-      request.target
-    } else {
-      each.parent.map(id => id + suffix)
-    },
-    contents: each.contents,
-  })
+  // What's moved to where it already is just overwrites itself.
+  if request.effect != :move or @parent_of(request.item) != onto {
+    suffix = " from {request.transfer}/{request.item}"
+    @folders += data.map(each => Folder {
+      id: each.id + suffix,
+      parent: if each.id == request.item { onto } else { each.parent.map(id => id + suffix) },
+      contents: each.contents,
+    })
+  }
 
   @deliver(@session.confirm(request))
 }
@@ -103,7 +127,7 @@ fn Drive.take_step(edit self, step: Step) {
     :drag(one, other, onto, added, is_copy) => {
       var ids: List<Text> = [@pick(one)]
       if other is some(pick) { ids.push_unique(@pick(pick)) }
-      @drag(ids, @pick(onto), added.map(pick => @pick(pick)), Keys { control: is_copy })
+      @drag(ids, @pick(onto), :tree, added.map(pick => @pick(pick)), Keys { control: is_copy })
     }
     _ if @fetched.is_empty() => {}
     :store(pick) => @answer(pick % @fetched.size, has_room: true)
@@ -121,14 +145,33 @@ const at_first: List<Folder> = [
   Folder { id: "e", parent: "d", contents: 5 },
 ]
 
+// Stores all that's waiting, and returns the folders whose contents are then nowhere.
+fn Drive.lost(edit self) -> List<Text> {
+  while not @fetched.is_empty() { @answer(0, has_room: true) }
+  at_first
+    .filter(first => not @folders.any(each => each.contents == first.contents))
+    .map(first => first.id)
+}
+
+test "nothing is lost by a move to a window that opens on its own folder" {
+  var drive = Drive { folders: at_first }
+  drive.drag(["d"], onto: "a", view: :window)
+  expect drive.lost() == []
+}
+
+test "nothing is lost by a move to a window that opens inside a moving folder" {
+  var drive = Drive { folders: at_first }
+  drive.drag(["a"], onto: "b", view: :tree)
+  drive.drag(["c"], onto: "d", view: :window)
+  if drive.fetched.size == 2 { drive.answer(1, has_room: true) }
+  expect drive.lost() == []
+}
+
 // A series is kept short, since each copy can double the number of folders.
 type Steps = List<Step> where it.size <= 16
 
 test "no series of drags and answers loses a folder's contents" (steps: Steps) {
   var drive = Drive { folders: at_first }
   for step in steps { drive.take_step(step) }
-  while not drive.fetched.is_empty() { drive.answer(0, has_room: true) }
-
-  expect at_first.filter(first => not drive.folders.any(each => each.contents == first.contents))
-    == []
+  expect drive.lost() == []
 }
