@@ -115,7 +115,7 @@ fn Drive.answer(edit self, at: Int, has_room: Bool) {
 type Pick = Int where 0 <= it <= 7
 
 type Step =
-  | drag(Pick, and_also: Pick?, onto: Pick, added: Pick?, is_copy: Bool)
+  | drag(Pick, and_also: Pick?, onto: Pick, View, added: Pick?, is_copy: Bool)
   | store(Pick)
   | decline(Pick)
   | abandon(Pick)
@@ -124,10 +124,10 @@ fn Drive.pick(self, pick: Pick) -> Text { @folders[@folders.size - 1 - pick % @f
 
 fn Drive.take_step(edit self, step: Step) {
   match step {
-    :drag(one, other, onto, added, is_copy) => {
+    :drag(one, other, onto, view, added, is_copy) => {
       var ids: List<Text> = [@pick(one)]
       if other is some(pick) { ids.push_unique(@pick(pick)) }
-      @drag(ids, @pick(onto), :tree, added.map(pick => @pick(pick)), Keys { control: is_copy })
+      @drag(ids, @pick(onto), view, added.map(pick => @pick(pick)), Keys { control: is_copy })
     }
     _ if @fetched.is_empty() => {}
     :store(pick) => @answer(pick % @fetched.size, has_room: true)
