@@ -25,6 +25,8 @@ None.
 14. A refused addition changes nothing, and I can carry on with the drag that I had.
 15. An item that I'm moving can't be picked up again from any view that shares one of its homes, so
     it's removed once.
+16. An item's homes and own targets count even if they aren't in the scene at the pick-up. A program
+    must list every one that could appear, or else decline the requests that README.md names.
 
 ## Other rules
 - Every target under the pointer is told that the drag entered, even one that's unwilling.

@@ -72,11 +72,22 @@ moving, so don't let the user drag such an item from its new place until you hav
 
 **An item is never moved to one of its homes,** the targets where it already lives. The target that
 has the source's id is a home of every item. List any others in the item's `homes`, such as its
-folder's window and that folder's entry in a sidebar. A target inside a home isn't thereby a home.
+folder's window and that folder's entry in a sidebar. A home counts even if it isn't in the scene at
+the pick-up, so **you must list every one that could appear,** such as the pane that a pause would
+open. A target inside a home isn't thereby a home.
 
-If an item is itself a target, as a folder is, list that target in the item's `own_targets`, along
-with any of its contents that are shown elsewhere in the scene. No drag reaches those targets while
-the item is being dragged, or until a transfer that moves it has finished.
+If an item is itself a target, as a folder is, list that target in the item's `own_targets`. No drag
+reaches those targets, or any inside them, while the item is being dragged, or until a transfer that
+moves it has finished. They count even if they aren't in the scene at the pick-up, so **you must
+list every one that could appear,** including the window of each subfolder, open or not.
+
+**If you can't list them all,** the package may ask for something that would lose a file. Just
+before you store an item, check where it and the target really are, and `decline`:
+- A move to where the item already lives.
+- A move of an item that another move has taken away since it was picked up.
+- Any request whose target is the item itself, or is inside it.
+- Any request whose target is, or is inside, a folder that an unanswered move is taking, or that has
+  been removed.
 
 ## Adding an item
 `session.add_item(item)` puts one more item at the end of the payload, as when a second finger taps
@@ -238,10 +249,8 @@ by one takes 3 seconds, and 40,000 take a minute.
 None of the package's own indexes or sums can panic, short of 2^63 drops.
 
 **Where the proofs stop.** They cover the notices that one session returns. Your program has to
-deliver them, list an item's `own_targets` and `homes`, end each drag, and confirm only what it has
-stored. A subfolder in a window of its own only counts as inside a folder if it's in that folder's
-`own_targets`. So list it even if its window is closed at the pick-up, or what's dropped there could
-be removed along with the folder.
+deliver them, list all of an item's `own_targets` and `homes`, end each drag, and confirm only what
+it has stored.
 
 A far edge is `x + width` or `y + height` as floats round it, and likewise a row's middle. A
 distance is what std's `hypot` returns.
@@ -254,8 +263,8 @@ distance is what std's `hypot` returns.
 
 Generated drags are compared with three slow models: one of the choice of target, effect and format,
 one of every notice in a series of calls, and one of a drop on a list that keeps changing. Others
-overlap on a simulated disk, which must lose nothing, and on a board, which must end with each card
-in one list. All of these add items along the way. test/large.sh runs the benchmark, test/growth.sh
+overlap on a board, which must end with each card in one list, and on a simulated disk, which must
+lose nothing, whether its program lists every target or declines the requests above. All of these add items along the way. test/large.sh runs the benchmark, test/growth.sh
 makes each kind of list very long, and each fails if it takes 30 seconds.
 
 **Checked at run time:** the delay and the drift in `Options` can't be negative.

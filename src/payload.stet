@@ -8,9 +8,11 @@ pub data Item {
   offers: List<Terms>,
   // The targets that stand for this item, as a folder's icon does. The drag never reaches them or
   // anything inside them, since removing the original would destroy what had just been received.
+  // List every one that could appear, even if it isn't in the scene at the pick-up.
   own_targets: List<Text> = [],
   // The targets where the item already lives, besides the one that has its source's id. It's never
-  // moved to one, since the receipt would remove the only copy.
+  // moved to one, since the receipt would remove the only copy. These too count whether or not
+  // they're in the scene at the pick-up.
   homes: List<Text> = [],
 }
 

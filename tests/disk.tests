@@ -7,8 +7,12 @@ import ./desktop { file, folder }
 // A copy gets a new id, and keeps its original's `contents`.
 data Folder { id: Text, parent: Text?, contents: Int }
 
+// README.md's two ways to be safe: list every target that could appear, or decline some requests.
+type Care = lists_all | declines
+
 // A parent comes before its children, here and in what was fetched.
 type Drive {
+  care: Care,
   folders: List<Folder>,
   // Each request that's waiting, with its item and all that was inside that when it was fetched.
   fetched: List<(Request, List<Folder>)> = [],
@@ -64,10 +68,25 @@ fn Drive.deliver(edit self, notices: [Notice]) {
 
 fn Drive.parent_of(self, id: Str) -> Text? { @folders.first_where(each => each.id == id)?.parent }
 
-// As README.md says, this lists the targets that are showing.
 fn Drive.item_for(self, id: Str) -> Item {
-  homes: List<Text> = if @parent_of(id) is some(parent) { [parent] } else { [] }
-  Item { ..file(id), own_targets: [id], homes }
+  if @care == :declines { return file(id) }
+
+  // In the tree, a subfolder is inside its folder. Its window isn't.
+  panes = subtree(@folders, id).map(each => pane_of(each.id))
+  homes: List<Text> = if @parent_of(id) is some(parent) { [parent, pane_of(parent)] } else { [] }
+  Item { ..file(id), own_targets: panes + [id], homes }
+}
+
+fn Drive.is_within(self, id: Str, outer: Str) -> Bool {
+  subtree(@folders, outer).any(each => each.id == id)
+}
+
+fn Drive.must_decline(self, request: Request) -> Bool {
+  onto = folder_of(request.target)
+  is_gone = not @folders.any(each => each.id == request.item)
+  (request.effect == :move and (@parent_of(request.item) == onto or is_gone))
+    or @is_within(onto, request.item)
+    or @fetched.any(((other, _)) => other.effect == :move and @is_within(onto, other.item))
 }
 
 // The folder `added` joins the drag just before the drop.
@@ -93,7 +112,8 @@ fn Drive.drag(
 fn Drive.answer(edit self, at: Int, has_room: Bool) {
   (request, data) = @fetched.remove(at)
   onto = folder_of(request.target)
-  if not has_room or not @folders.any(each => each.id == onto) {
+  is_unsafe = @care == :declines and @must_decline(request)
+  if not has_room or is_unsafe or not @folders.any(each => each.id == onto) {
     @deliver(@session.decline(request))
     return
   }
@@ -154,13 +174,13 @@ fn Drive.lost(edit self) -> List<Text> {
 }
 
 test "nothing is lost by a move to a window that opens on its own folder" {
-  var drive = Drive { folders: at_first }
+  var drive = Drive { care: each(Care.all), folders: at_first }
   drive.drag(["d"], onto: "a", view: :window)
   expect drive.lost() == []
 }
 
 test "nothing is lost by a move to a window that opens inside a moving folder" {
-  var drive = Drive { folders: at_first }
+  var drive = Drive { care: each(Care.all), folders: at_first }
   drive.drag(["a"], onto: "b", view: :tree)
   drive.drag(["c"], onto: "d", view: :window)
   if drive.fetched.size == 2 { drive.answer(1, has_room: true) }
@@ -171,7 +191,7 @@ test "nothing is lost by a move to a window that opens inside a moving folder" {
 type Steps = List<Step> where it.size <= 16
 
 test "no series of drags and answers loses a folder's contents" (steps: Steps) {
-  var drive = Drive { folders: at_first }
+  var drive = Drive { care: each(Care.all), folders: at_first }
   for step in steps { drive.take_step(step) }
   expect drive.lost() == []
 }
