@@ -19,9 +19,15 @@ type Part =
   | siblings
   | depth
   | rows
+  // Many items are fetched to a list whose many rows are all reordered.
+  | items_and_rows
 
 fn size_of(part: Part, stretched: Part) -> Size {
-  if part == stretched { long } else { 2 }
+  if part == stretched or (stretched == :items_and_rows and part is :items | :rows) {
+    long
+  } else {
+    2
+  }
 }
 
 // Only the second half of the formats can match, so that no search ends early.
@@ -30,6 +36,10 @@ fn terms_of(other_format: Str, formats: Size, effects: Size) -> List<Terms> {
     format: if at < formats / 2 { "{other_format} {at}" } else { "file" },
     effects: List.filled_by(effects, each => if each < effects / 2 { Effect.link } else { :move }),
   })
+}
+
+fn row_ids(stretched: Part) -> List<Text> {
+  List.filled_by(size_of(:rows, stretched), at => "row {at}")
 }
 
 fn payload_of(stretched: Part) -> Payload {
@@ -41,7 +51,8 @@ fn payload_of(stretched: Part) -> Payload {
     homes: List.filled_by(size_of(:homes, stretched), at => "home {at} of {number}"),
   })
 
-  Payload { source: "disk", items }
+  reordered = if stretched == :items_and_rows { row_ids(stretched) } else { [] }
+  Payload { source: "disk", items: items + reordered.map(id => Item { id, offers, homes: ["0"] }) }
 }
 
 // Only the outermost target is willing, and it's a list.
@@ -52,7 +63,7 @@ fn scene_of(stretched: Part) -> Scene {
     size_of(:accepted_formats, stretched),
     size_of(:accepted_effects, stretched),
   )
-  rows = List.filled_by(size_of(:rows, stretched), at => Row { id: "row {at}", bounds: everywhere })
+  rows = row_ids(stretched).map(id => Row { id, bounds: everywhere })
   scene.add(Target { id: "0", accepts }, everywhere, list: Layout { direction: :down, rows })
   for at in 0..size_of(:siblings, stretched) {
     scene.add(Target { id: "sibling {at}" }, everywhere, inside: "0")
@@ -77,8 +88,10 @@ fn main() {
     }
 
     session.add_item(Item { ..payload.items[0], id: "added" })
+    rows = row_ids(part)
     for notice in session.drop() {
       :fetch(request) = notice else continue
+      if session.place_for(request, rows) is none { panic("the request is waiting") }
       finished += session.confirm(request).count(reply => reply is :finished(_))
     }
 
