@@ -19,8 +19,9 @@ None.
 10. Letting go never drops anything but what I last tried to pick up, and the items that have been
     added to it since.
 11. Reordering never loses or repeats an item, and the other rows keep their order.
-12. If nothing else changes the list, what I drop lands together where the line showed, and fetched
-    items keep the payload's order however they arrive, so long as their arrival can be recognized.
+12. If nothing else changes the list, what I drop lands together where the line showed, however
+    large the drop, and fetched items keep the payload's order however they arrive, so long as their
+    arrival can be recognized. Placing and confirming 100,000 takes the package under 5 seconds.
 13. Adding an item never takes another out of the payload, or changes their order.
 14. A refused addition changes nothing, and I can carry on with the drag that I had.
 15. An item that I'm moving can't be picked up again from any view that shares one of its homes, so

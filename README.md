@@ -140,6 +140,18 @@ at the drop. The answer is the first of these that applies:
 
 Asking changes nothing. It returns none for a request that has no place, or is no longer waiting.
 
+**For a large drop, use `session.place_if_unchanged(request)`.** Each `place_for` reads all the
+rows, so asking it about every item takes 2 seconds for 10,000 and minutes for 100,000. This call
+goes by the receipts instead, and places 100,000 in well under a second, in any order. It gives the
+same answers, provided that:
+- Nothing but this drop has changed the list since the latest update before it. Another drop on the
+  list is such a change, and so is removing a row that has been moved away.
+- You store each item under its own id, which wasn't already a row, and confirm it before you ask
+  again.
+
+The package can't see the list, so once either stops being true, use `place_for` for the rest of
+that drop.
+
 **An item that's stored under a new id can't be recognized as having arrived,** and nor can one
 whose id was already a row. It may then end up out of order with the rest of its drop. If it
 replaces a row of its own id, the place may name that row, so find the place before you remove it.
@@ -239,6 +251,8 @@ by one takes 3 seconds, and 40,000 take a minute.
 - Its answers keep the stored items together at the line, in that order, after the reordered rows.
   That holds if each item keeps its id, that id wasn't already a row, and nothing else changes the
   list.
+- `place_if_unchanged` answers the same requests. If the list has just gained the confirmed items,
+  together at the line and in order, it gives the same place as `place_for`.
 
 **Opening**
 - A container is told to open only if, for the whole delay, every update of this drag has found the
@@ -265,6 +279,7 @@ Generated drags are compared with three slow models: one of the choice of target
 one of every notice in a series of calls, and one of a drop on a list that keeps changing. Others
 overlap on a board, which must end with each card in one list, and on a simulated disk, which must
 lose nothing, whether its program lists every target or declines the requests above. All of these add items along the way. test/large.sh runs the benchmark, test/growth.sh
-makes each kind of list very long, and each fails if it takes 30 seconds.
+makes each kind of list very long, and each fails if it takes 30 seconds. test/arrivals.sh places
+100,000 items in each of four orders, and fails if one takes 5 seconds.
 
 **Checked at run time:** the delay and the drift in `Options` can't be negative.

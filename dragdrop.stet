@@ -20,7 +20,8 @@ import ./src/scene
 import ./src/target
 import ./src/terms
 import ./src/transfers {
-  Transfers, keeps_routes, only_finishes, removes_just, reports_ends, ties_homes,
+  Transfers, keeps_lists, keeps_routes, only_finishes, records_answer, removes_just, reports_ends,
+  ties_homes,
 }
 
 pub type AddError = payload.AddError
@@ -317,6 +318,7 @@ pub fn Session.drop(edit self) -> List<Notice> {
     if @transfers.on_list(number) is some(on_list) and number == old @transfers.next_number {
       identical(some(on_list.landing), (old @drag)?.landing)
         and on_list.fetched == fetches(result).map(request => request.item)
+        and on_list.is_unanswered()
     } else {
       identical(@transfers.on_list(number), (old @transfers).on_list(number))
     }
@@ -357,12 +359,25 @@ pub fn Session.place_for(self, request: Request, row_ids: [Text]) -> Place? {
   @transfers.place_for(request, row_ids)
 }
 
+// The same answer as `place_for`, in far less time, if nothing but this drop has changed the list.
+// It goes by the receipts, so store each item under its own id, and confirm it before asking again.
+pub fn Session.place_if_unchanged(self, request: Request) -> Place? {
+  claim (result is not none) == (@awaits(request) and request.place is not none)
+  claim if result is some(place) {
+    @transfers.on_list(request.transfer) is some(on_list)
+      and on_list.is_place_if_unchanged(place, request.item)
+  }
+
+  @transfers.place_if_unchanged(request)
+}
+
 // Says that the target has safely stored a request's item. If it was moved, the source is now told
 // to remove it. This does nothing if the request was already answered or abandoned.
 pub fn Session.confirm(edit self, request: Request) -> List<Notice> {
   claim identical(@drag, old @drag) and identical(@untold, old @untold)
   claim reports_ends(result, old @transfers, @transfers)
   claim keeps_routes(old @transfers, @transfers)
+  claim records_answer(old @transfers, @transfers, request, is_received: true)
   claim if (old self).awaits(request) and request.effect == :move {
     removes_just(result, request)
   } else {
@@ -381,6 +396,7 @@ pub fn Session.decline(edit self, request: Request) -> List<Notice> {
   claim identical(@drag, old @drag) and identical(@untold, old @untold)
   claim reports_ends(result, old @transfers, @transfers)
   claim keeps_routes(old @transfers, @transfers)
+  claim records_answer(old @transfers, @transfers, request, is_received: false)
   claim only_finishes(result)
   claim every other: Request {
     @awaits(other) == ((old self).awaits(other) and other != request)
@@ -394,6 +410,7 @@ pub fn Session.abandon(edit self, transfer: Int) -> List<Notice> {
   claim identical(@drag, old @drag) and identical(@untold, old @untold)
   claim reports_ends(result, old @transfers, @transfers)
   claim keeps_routes(old @transfers, @transfers)
+  claim keeps_lists(old @transfers, @transfers)
   claim only_finishes(result)
   claim every request: Request {
     @awaits(request) == ((old self).awaits(request) and request.transfer != transfer)

@@ -58,9 +58,8 @@ fn time_arrivals(order: Order) {
 
   var rows = LinkedRows { above: Map.of_pairs([(Place.before("b"), "a"), (Place.end, "b")]) }
   for request in requests {
-    row_ids = rows.ids()
     asked = Clock.monotonic()
-    place = session.place_for(request, row_ids) else panic("the request is waiting")
+    place = session.place_if_unchanged(request) else panic("the request is waiting")
     spent += Clock.monotonic() - asked
 
     rows.insert(request.item, place)

@@ -88,10 +88,9 @@ fn main() {
     }
 
     session.add_item(Item { ..payload.items[0], id: "added" })
-    rows = row_ids(part)
     for notice in session.drop() {
       :fetch(request) = notice else continue
-      if session.place_for(request, rows) is none { panic("the request is waiting") }
+      if session.place_if_unchanged(request) is none { panic("the request is waiting") }
       finished += session.confirm(request).count(reply => reply is :finished(_))
     }
 

@@ -1,14 +1,69 @@
 // Where to store the items of a drop on a list, when they come in any order and the list changes.
 
+import sorted
 import ./landing { Landing }
 import ./order { is_before_first, lifted, staying }
 import ./rows { Place }
 
-pub data ListDrop {
+pub type ListDrop {
   // This has the rows as they were at the drop.
-  landing: Landing,
+  pub readonly landing: Landing,
+  // The landing's place, which can take as long to find as the list is.
+  place: Place,
   // The items that were asked for, in the payload's order.
-  fetched: List<Text>,
+  pub readonly fetched: List<Text>,
+  positions: Map<Text, Size>,
+  // The positions of the items that have been confirmed, and weren't rows at the drop.
+  stored: sorted.SortedMap<Int, ()>,
+}
+  claim is_before_first(@place, @below())
+  claim every position, id in @fetched { @positions.get(id) == position }
+  claim every id, position in @positions { position < @fetched.size and @fetched[position] == id }
+  claim @stored.is_valid() and every entry in @stored.entries() { 0 <= entry.key < @fetched.size }
+  claim every id in @landing.list.ids() { not @is_stored(id) }
+
+pub fn ListDrop.new(take landing: Landing, take fetched: List<Text>) -> ListDrop {
+  proved require every i in 0..fetched.size {
+    every j in 0..i { fetched[i] != fetched[j] }
+  }
+
+  claim identical(result.landing, old landing) and result.fetched == old fetched
+  claim result.is_unanswered()
+
+  var positions = Map<Text, Size>()
+  positions.reserve(fetched.size)
+  for position, id in fetched {
+    invariant every seen, at in positions { at < position and fetched[at] == seen }
+
+    positions[id] = position
+  }
+
+  ListDrop { place: landing.place(), landing, fetched, positions, stored: sorted.SortedMap.new() }
+}
+
+pub fn ListDrop.record(edit self, item: Text, is_received: Bool) {
+  proved require @fetched.has(item)
+  claim @has_recorded(old self, item, is_received)
+
+  if is_received and @landing.list.position(item) is none { _ = @stored.put(@position(item), ()) }
+}
+
+fn ListDrop.position(self, item: Text) -> Size {
+  proved require @fetched.has(item)
+  claim never panics
+  claim result == @fetched.find(item)
+
+  @positions.get(item) else panic("a request is for an item that was fetched")
+}
+
+// What `place_for` says if the only rows that have changed are the items that were confirmed.
+pub fn ListDrop.place_if_unchanged(self, item: Text) -> Place {
+  proved require @fetched.has(item)
+  claim never panics
+  claim @is_place_if_unchanged(result, item)
+
+  next = @stored.iter().greater_than(@position(item)).first() else return @place
+  :before(@fetched[next.key])
 }
 
 // `rows` has the ids of the list's rows as they are now.
@@ -17,7 +72,7 @@ pub fn ListDrop.place_for(self, item: Text, rows: [Text]) -> Place {
   claim never panics
   claim @is_place_for(result, item, rows)
 
-  at = @fetched.find(item) else panic("a request is for an item that was fetched")
+  at = @position(item)
   added = Set.of(rows.filter(id => @landing.list.position(id) is none))
   prove every id: Text { added.has(id) == @has_arrived(id, rows) }
   prove @fetched[at + 1..].find_where(id => added.has(id))
@@ -43,10 +98,33 @@ pub spec fn ListDrop.is_place_for(self, place: Place, item: Text, rows: [Text]) 
     return rows.find(earlier) is some(position) and is_before_first(place, rows[position + 1..])
   }
 
-  is_before_first(
-    place,
-    lifted(staying(@landing.list.ids()[@landing.gap..], @landing.at_home), rows),
-  )
+  is_before_first(place, lifted(@below(), rows))
+}
+
+pub spec fn ListDrop.is_place_if_unchanged(self, place: Place, item: Text) -> Bool {
+  at = @fetched.find(item) else return false
+  is_before_first(place, @fetched[at + 1..].filter(id => @is_stored(id)) + @below())
+}
+
+// The rows that were below the line at the drop, and stay there.
+spec fn ListDrop.below(self) -> [Text] {
+  staying(@landing.list.ids()[@landing.gap..], @landing.at_home)
+}
+
+spec fn ListDrop.is_stored(self, id: Text) -> Bool {
+  @positions.get(id) is some(position) and @stored.has(position)
+}
+
+pub spec fn ListDrop.is_unanswered(self) -> Bool {
+  every id: Text { not @is_stored(id) }
+}
+
+// This is the same drop, with one more answer.
+pub spec fn ListDrop.has_recorded(self, before: ListDrop, item: Text, is_received: Bool) -> Bool {
+  identical(@landing, before.landing) and @fetched == before.fetched and every id: Text {
+    @is_stored(id)
+      == (before.is_stored(id) or (id == item and is_received and not @landing.list.ids().has(id)))
+  }
 }
 
 spec fn ListDrop.has_arrived(self, id: Text, rows: [Text]) -> Bool {
@@ -93,4 +171,29 @@ pub proof fn arrives_in_order(drop: ListDrop, at: Size, stored: [Text], place: P
   }
 
   filter_all(below, id => rows.has(id))
+}
+
+// The two ways to ask agree, if the list has gained just the items that were confirmed, at the
+// line.
+pub proof fn places_agree(drop: ListDrop, at: Size, with_rows: Place, without: Place) {
+  ids = drop.landing.list.ids()
+  above = staying(ids[..drop.landing.gap], drop.landing.at_home) + lifted(ids, drop.landing.at_home)
+  stored = drop.fetched.filter(id => drop.is_stored(id))
+
+  require at < drop.fetched.size and not drop.is_stored(drop.fetched[at])
+  require drop.is_place_for(with_rows, drop.fetched[at], above + stored + drop.below())
+  require drop.is_place_if_unchanged(without, drop.fetched[at])
+
+  claim with_rows == without
+
+  earlier = drop.fetched[..at]
+  later = drop.fetched[at + 1..]
+  filter_same(earlier, id => drop.is_stored(id), id => stored.has(id))
+  filter_same(later, id => drop.is_stored(id), id => stored.has(id))
+  prove drop.fetched == earlier + [drop.fetched[at]] + later
+  prove stored == lifted(earlier, stored) + lifted(later, stored)
+  prove above + stored + drop.below()
+    == above + lifted(earlier, stored) + lifted(later, stored) + drop.below()
+  arrives_in_order(drop, at, stored, with_rows)
+  prove drop.fetched.find(drop.fetched[at]) == at
 }

@@ -204,6 +204,7 @@ pub fn Transfers.begin(
   claim if @on_list(old @next_number) is some(on_list) {
     identical(some(on_list.landing), landing)
       and on_list.fetched == expected.map(request => request.item)
+      and on_list.is_unanswered()
   }
 
   claim ties_homes(old self, self, payload)
@@ -218,10 +219,7 @@ pub fn Transfers.begin(
   awaited = into_set(requests)
   items = payload.items.map(item => item.id)
   homes = if plan.effect == :move { named_homes(payload.items) } else { Map() }
-  on_list = landing.map(each => ListDrop {
-    landing: each,
-    fetched: plan.deliveries.map(delivery => delivery.item),
-  })
+  on_list = landing.map(each => ListDrop.new(each, plan.deliveries.map(delivery => delivery.item)))
 
   @open[@next_number] = Transfer { source: payload.source, route, homes, on_list, items, awaited }
 
@@ -271,9 +269,22 @@ pub fn Transfers.place_for(self, request: Request, rows: [Text]) -> Place? {
     @on_list(request.transfer) is some(on_list) and on_list.is_place_for(place, request.item, rows)
   }
 
+  @list_awaiting(request)?.place_for(request.item, rows)
+}
+
+pub fn Transfers.place_if_unchanged(self, request: Request) -> Place? {
+  claim (result is not none) == (@awaits(request) and request.place is not none)
+  claim if result is some(place) {
+    @on_list(request.transfer) is some(on_list)
+      and on_list.is_place_if_unchanged(place, request.item)
+  }
+
+  @list_awaiting(request)?.place_if_unchanged(request.item)
+}
+
+fn Transfers.list_awaiting(self, request: Request) -> read ListDrop? {
   transfer = try @open.get(request.transfer)
-  if not transfer.awaited.has(request) { return none }
-  transfer.on_list?.place_for(request.item, rows)
+  if transfer.awaited.has(request) { transfer.on_list } else { none }
 }
 
 // Takes the first answer to a request, and ignores any other.
@@ -294,10 +305,11 @@ pub fn Transfers.answer(edit self, request: Request, is_received: Bool) -> List<
   }
 
   claim @next_number == old @next_number
-  claim keeps_routes(old self, self)
+  claim keeps_routes(old self, self) and records_answer(old self, self, request, is_received)
 
   edit transfer = @open.get(request.transfer) else return []
   if not transfer.awaited.swap_remove(request) { return [] }
+  if edit transfer.on_list is some(on_list) { on_list.record(request.item, is_received) }
 
   var notices = List<Notice>()
   if is_received {
@@ -326,7 +338,7 @@ pub fn Transfers.finish(edit self, number: Int) -> List<Notice> {
   }
 
   claim @next_number == old @next_number
-  claim keeps_routes(old self, self)
+  claim keeps_routes(old self, self) and keeps_lists(old self, self)
 
   transfer = @open.swap_remove(number) else return []
   [:finished(transfer.outcome(number))]
@@ -371,13 +383,35 @@ pub spec fn reports_ends(notices: [Notice], before: Transfers, after: Transfers)
   }
 }
 
-// Each transfer that's still open involves the targets, and the rows, that it did before.
+// Each transfer that's still open involves the targets that it did before.
 pub spec fn keeps_routes(before: Transfers, after: Transfers) -> Bool {
   every number, transfer in after.open {
     before.open.get(number) is some(earlier)
       and identical(transfer.route, earlier.route)
       and identical(transfer.homes, earlier.homes)
-      and identical(transfer.on_list, earlier.on_list)
+  }
+}
+
+// Each drop on a list that's still open is as it was.
+pub spec fn keeps_lists(before: Transfers, after: Transfers) -> Bool {
+  every number, transfer in after.open { identical(transfer.on_list, before.on_list(number)) }
+}
+
+// The same, except that one which was waiting for this request has recorded the answer.
+pub spec fn records_answer(
+  before: Transfers,
+  after: Transfers,
+  request: Request,
+  is_received: Bool,
+) -> Bool {
+  every number, transfer in after.open {
+    if number == request.transfer
+        and before.awaits(request)
+        and before.on_list(number) is some(earlier) {
+      transfer.on_list is some(on_list) and on_list.has_recorded(earlier, request.item, is_received)
+    } else {
+      identical(transfer.on_list, before.on_list(number))
+    }
   }
 }
 

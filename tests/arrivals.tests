@@ -44,6 +44,17 @@ test "an item hasn't arrived if it was a row at the drop, or wasn't fetched" {
   expect session.place_for(requests[0], ids("n a b c")) == :before("b")
 }
 
+test "without the rows, an item goes before the next one that was confirmed, or else at the line" {
+  var (session, requests) = dropped(cards_called("w c x y z"))
+  _ = session.confirm(requests[1])  // This was already a row, so it doesn't count.
+  _ = session.decline(requests[2])
+  expect session.place_if_unchanged(requests[0]) == :before("b")
+
+  _ = session.confirm(requests[3])
+  expect session.place_if_unchanged(requests[0]) == :before("y")
+  expect session.place_if_unchanged(requests[4]) == :before("b")
+}
+
 test "a request that's no longer waiting gets no answer" {
   var (session, requests) = dropped(cards_called("x y z"))
   expect session.place_for(Request { ..requests[1], place: :end }, ids("a b c")) is none
@@ -55,6 +66,7 @@ test "a request that's no longer waiting gets no answer" {
   }
 
   expect session.place_for(requests[1], ids("a x y z b c")) is none
+  expect session.place_if_unchanged(requests[1]) is none
 }
 
 test "a request with no place gets no answer" {
@@ -62,4 +74,5 @@ test "a request with no place gets no answer" {
   _ = hover(edit session, [list("done")])
   requests = requests_in(session.drop())
   expect session.place_for(requests[0], ids("a b c")) is none
+  expect session.place_if_unchanged(requests[0]) is none
 }

@@ -135,6 +135,7 @@ test "what's dropped lands together at the line, however it arrives" (is_copy: B
   stored = waiting.map(request => request.item).filter(id => not rows.has(id))
   while not waiting.is_empty() {
     request = waiting.remove(Sim.below(waiting.size))
+    expect session.place_if_unchanged(request) == session.place_for(request, rows)
     if not stored.has(request.item) {
       _ = session.decline(request)
       continue
