@@ -1,6 +1,6 @@
 // Asks where to store an item that comes late, after the list has changed.
 
-import dragdrop { Item, Request, Session }
+import dragdrop { Item, Outcome, Payload, Request, Session }
 import ./board {
   card, cards_called, hover, hover_at, ids, list, picked_up, requests_in, scene_with,
 }
@@ -42,6 +42,25 @@ test "a row that the drop reordered no longer follows the place" {
 test "an item hasn't arrived if it was a row at the drop, or wasn't fetched" {
   (session, requests) = dropped(cards_called("x c") + [Item { id: "n", offers: [] }])
   expect session.place_for(requests[0], ids("n a b c")) == :before("b")
+}
+
+test "an item that was declined hasn't arrived, even if another drop has brought it" {
+  var session = picked_up("inbox", cards_called("x y"))
+  hover_at(edit session, scene_with("done", "a b c"), 90.0)
+  first = requests_in(session.drop())
+  _ = session.decline(first[1])
+
+  _ = session.start(Payload { source: "inbox", items: [card("y")] })
+  hover_at(edit session, scene_with("done", "a b c"), 1.0)
+  second = requests_in(session.drop())
+  expect session.place_for(second[0], ids("a b c")) == :before("a")
+  _ = session.confirm(second[0])
+
+  expect session.place_for(first[0], ids("y a b c")) == :end
+  expect session.confirm(first[0]) == [
+    :remove("inbox", "x"),
+    :finished(Outcome { transfer: 1, source: "inbox", received: ["x"], left_behind: ["y"] }),
+  ]
 }
 
 test "without the rows, an item goes before the next one that was confirmed, or else at the line" {
