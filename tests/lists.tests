@@ -2,7 +2,7 @@
 
 import dragdrop { Effect, Feedback, Item, Keys, Notice, Outcome, Place, Session, Terms }
 import sim
-import ./board { hover_at, ids, picked_up, put_at, requests_in, scene_with }
+import ./board { cards_called, hover_at, ids, picked_up, put_at, requests_in, scene_with }
 
 // Some of these words, in any order.
 fn some_of(words: Str, at_least: Int) -> List<Text> {
@@ -48,8 +48,10 @@ fn Drop.reordered(self) -> List<Text> { @taken(is_at_home: true).filter(id => @r
 
 fn Drop.rows_above(self) -> Int { min((@y + 10) / 20, @rows.size) }
 
-fn Drop.place_for(self, item: Text, rows: [Text]) -> Place {
-  arrived = @fetched().filter(id => id == item or (rows.has(id) and not @rows.has(id)))
+fn Drop.place_for(self, item: Text, rows: [Text], declined: [Text]) -> Place {
+  arrived = @fetched()
+    .filter(id => not declined.has(id))
+    .filter(id => id == item or (rows.has(id) and not @rows.has(id)))
   at = arrived.find(item) else panic("only a fetched item is asked about")
   if arrived.get(at + 1) is some(next) { return :before(next) }
   earlier = arrived.get(at - 1) else return @place_in(rows)
@@ -94,24 +96,29 @@ test "a drop on a list shows, tells and answers what the model does" (is_copy: B
   expect notices == told + waiting.map(request => Notice.fetch(request))
   expect waiting.map(request => request.item) == drop.fetched()
 
+  var declined = List<Text>()
   while not waiting.is_empty() {
     for _ in 0..Sim.below(4) { disturb(edit rows) }
     request = waiting.remove(Sim.below(waiting.size))
-    expected = drop.place_for(request.item, rows)
+    expected = drop.place_for(request.item, rows, declined)
     expect request.place == place and session.place_for(request, rows) == expected
 
-    rows = put_at(rows, [request.item], expected)
-    told = session.confirm(request)
+    if Sim.below(3) == 2 {
+      declined.push(request.item)
+      told = session.decline(request)
+    } else {
+      rows = put_at(rows, [request.item], expected)
+      told = session.confirm(request)
+    }
   }
 
   if drop.fetched().is_empty() { return }
+  received = drop.fetched().filter(id => not declined.has(id))
   expect told.last() == :finished(Outcome {
     transfer: 1,
     source: "search",
-    received: drop.fetched(),
-    left_behind: drop.items
-      .map(item => item.id)
-      .filter(id => not (drop.fetched() + lifted).has(id)),
+    received,
+    left_behind: drop.items.map(item => item.id).filter(id => not (received + lifted).has(id)),
     reordered: drop.reordered(),
   })
 }
@@ -152,4 +159,29 @@ test "what's dropped lands together at the line, however it arrives" (is_copy: B
       + lifted
       + stored
       + drop.rows[above..].filter(id => not lifted.has(id))
+}
+
+test "a declined item that's put anywhere in the list moves none of the others" {
+  items = ids("x y z")
+  gap = each(0..=2)
+  var session = picked_up("inbox", cards_called("x y z"))
+  var rows = ids("a b")
+  var declined = List<Text>()
+  hover_at(edit session, scene_with("docs", "a b"), F64(gap * 20))
+  var waiting = requests_in(session.drop())
+  while not waiting.is_empty() {
+    request = waiting.remove(each(0..waiting.size))
+    if each(false, true) {
+      _ = session.decline(request)
+      declined.push(request.item)
+      rows.insert(each(0..=rows.size), request.item)
+    } else {
+      place = session.place_for(request, rows) else panic("the request is waiting")
+      rows = put_at(rows, [request.item], place)
+      _ = session.confirm(request)
+    }
+  }
+
+  expected = ids("a b")[..gap] + items + ids("a b")[gap..]
+  expect rows.filter(id => not declined.has(id)) == expected.filter(id => not declined.has(id))
 }
