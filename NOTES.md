@@ -28,6 +28,7 @@ None.
     it's removed once.
 16. An item's homes and own targets count even if they aren't in the scene at the pick-up. A program
     must list every one that could appear, or else decline the requests that README.md names.
+17. An item whose request was declined never counts as having arrived for that drop.
 
 ## Other rules
 - Every target under the pointer is told that the drag entered, even one that's unwilling.
@@ -44,8 +45,7 @@ None.
   list's bounds count too, so the line may be outside them.
 - A drop that fetches something gives its `reorder` even if those rows stay where they are.
 - A drop that only reorders uses up no transfer number.
-- Whether an item has arrived goes by the rows alone, even if its request was declined. If the
-  present rows repeat an id, the first one counts.
+- If the rows that `place_for` is given repeat an id, the first one counts.
 - A container opens even if it refuses the payload, and only once until the drag leaves it. Closing
   it again is up to the program.
 - Drift is measured in a straight line from where the pause began. Pressing a key doesn't end a

@@ -131,7 +131,8 @@ there's nothing to fetch, there's no transfer and no `finished`. Otherwise `fini
 
 **Late arrivals.** Just before you store an item, call `session.place_for(request, row_ids)` with
 the list's present rows. A fetched item of the drop has arrived if its id is a row now, and wasn't
-at the drop. The answer is the first of these that applies:
+at the drop. One whose request was declined never has, even if another drop has brought it since,
+and `finished` still lists it as left behind. The answer is the first of these that applies:
 1. Before the next item of the drop, in the payload's order, that has arrived.
 2. Directly after the nearest earlier one that has arrived.
 3. Before the place's row or, if that's gone, the first that followed it and is still there. Rows
@@ -247,7 +248,7 @@ by one takes 3 seconds, and 40,000 take a minute.
 - If the list hasn't changed since the latest update, obeying a `reorder` brings its rows together at
   the line. No row is lost or repeated, and the others keep their order.
 - `place_for` answers just the waiting requests that have a place. It follows the four rules for late
-  arrivals, with the items in the order of the drop's requests.
+  arrivals, with the items in the order of the drop's requests, and never counts a declined one.
 - Its answers keep the stored items together at the line, in that order, after the reordered rows.
   That holds if each item keeps its id, that id wasn't already a row, and nothing else changes the
   list.
@@ -272,6 +273,7 @@ distance is what std's `hypot` returns.
 **Only tested**
 - The order of notices, including that a drop's requests follow the payload's order.
 - That the badge shows a move when a drop would only reorder.
+- That the rest of a drop stays together at the line when a declined item is put back in the list.
 - The source and the three lists in a `finished` notice.
 - Which error a refusal gives, the default options, and that the drift allowed is a circle.
 

@@ -15,12 +15,15 @@ pub type ListDrop {
   positions: Map<Text, Size>,
   // The positions of the items that have been confirmed, and weren't rows at the drop.
   stored: sorted.SortedMap<Int, ()>,
+  // If one of these is a row, something else put it there, so it says nothing about the line.
+  declined: Set<Text> = Set(),
 }
   claim is_before_first(@place, @below())
   claim every position, id in @fetched { @positions.get(id) == position }
   claim every id, position in @positions { position < @fetched.size and @fetched[position] == id }
   claim @stored.is_valid() and every entry in @stored.entries() { 0 <= entry.key < @fetched.size }
   claim every id in @landing.list.ids() { not @is_stored(id) }
+  claim every id in @declined { not @is_stored(id) }
 
 pub fn ListDrop.new(take landing: Landing, take fetched: List<Text>) -> ListDrop {
   proved require every i in 0..fetched.size {
@@ -42,10 +45,14 @@ pub fn ListDrop.new(take landing: Landing, take fetched: List<Text>) -> ListDrop
 }
 
 pub fn ListDrop.record(edit self, item: Text, is_received: Bool) {
-  proved require @fetched.has(item)
+  proved require @fetched.has(item) and @may_answer(item)
   claim @has_recorded(old self, item, is_received)
 
-  if is_received and @landing.list.position(item) is none { _ = @stored.put(@position(item), ()) }
+  if not is_received {
+    @declined.put(item)
+  } else if @landing.list.position(item) is none {
+    _ = @stored.put(@position(item), ())
+  }
 }
 
 fn ListDrop.position(self, item: Text) -> Size {
@@ -73,7 +80,7 @@ pub fn ListDrop.place_for(self, item: Text, rows: [Text]) -> Place {
   claim @is_place_for(result, item, rows)
 
   at = @position(item)
-  added = Set.of(rows.filter(id => @landing.list.position(id) is none))
+  added = Set.of(rows.filter(id => @landing.list.position(id) is none and not @declined.has(id)))
   prove every id: Text { added.has(id) == @has_arrived(id, rows) }
   prove @fetched[at + 1..].find_where(id => added.has(id))
     == @fetched[at + 1..].find_where(id => @has_arrived(id, rows))
@@ -115,20 +122,26 @@ spec fn ListDrop.is_stored(self, id: Text) -> Bool {
   @positions.get(id) is some(position) and @stored.has(position)
 }
 
+pub spec fn ListDrop.may_answer(self, id: Text) -> Bool {
+  not @is_stored(id) and not @declined.has(id)
+}
+
 pub spec fn ListDrop.is_unanswered(self) -> Bool {
-  every id: Text { not @is_stored(id) }
+  every id: Text { @may_answer(id) }
 }
 
 // This is the same drop, with one more answer.
 pub spec fn ListDrop.has_recorded(self, before: ListDrop, item: Text, is_received: Bool) -> Bool {
   identical(@landing, before.landing) and @fetched == before.fetched and every id: Text {
     @is_stored(id)
-      == (before.is_stored(id) or (id == item and is_received and not @landing.list.ids().has(id)))
+        == (before.is_stored(id)
+          or (id == item and is_received and not @landing.list.ids().has(id)))
+      and @declined.has(id) == (before.declined.has(id) or (id == item and not is_received))
   }
 }
 
 spec fn ListDrop.has_arrived(self, id: Text, rows: [Text]) -> Bool {
-  rows.has(id) and not @landing.list.ids().has(id)
+  rows.has(id) and not @landing.list.ids().has(id) and not @declined.has(id)
 }
 
 // Whichever of the other items have been stored, if they're together at the line and in the
@@ -143,7 +156,7 @@ pub proof fn arrives_in_order(drop: ListDrop, at: Size, stored: [Text], place: P
     every j in 0..i { drop.fetched[i] != drop.fetched[j] }
   }
 
-  require every id in stored { not ids.has(id) }
+  require every id in stored { not ids.has(id) and not drop.declined.has(id) }
 
   earlier = lifted(drop.fetched[..at], stored)
   later = lifted(drop.fetched[at + 1..], stored)
@@ -180,7 +193,7 @@ pub proof fn places_agree(drop: ListDrop, at: Size, with_rows: Place, without: P
   above = staying(ids[..drop.landing.gap], drop.landing.at_home) + lifted(ids, drop.landing.at_home)
   stored = drop.fetched.filter(id => drop.is_stored(id))
 
-  require at < drop.fetched.size and not drop.is_stored(drop.fetched[at])
+  require at < drop.fetched.size and drop.may_answer(drop.fetched[at])
   require drop.is_place_for(with_rows, drop.fetched[at], above + stored + drop.below())
   require drop.is_place_if_unchanged(without, drop.fetched[at])
 

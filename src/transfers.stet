@@ -18,7 +18,17 @@ pub type Transfers { open: Map<Int, Transfer> = Map(), pub readonly next_number:
   claim every _, transfer in @open {
     every request in transfer.awaited {
       (request.place is none) == (transfer.on_list is none)
-        and if transfer.on_list is some(on_list) { on_list.fetched.has(request.item) }
+        and if transfer.on_list is some(on_list) {
+          on_list.fetched.has(request.item) and on_list.may_answer(request.item)
+        }
+    }
+  }
+
+  claim every _, transfer in @open {
+    every one in transfer.awaited {
+      every other in transfer.awaited {
+        if one.item == other.item { one == other }
+      }
     }
   }
 
