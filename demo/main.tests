@@ -37,3 +37,20 @@ test "the card that didn't fit stays in the inbox, and the other is reordered" {
     Column: Fix the gate, Buy nails
     """
 }
+
+fn Board.drag(edit self, source: Str, cards: [Text], onto: Point, keys: Keys = Keys {}) {
+  @pick_up(source, cards)
+  @point_at(onto, Clock.monotonic(), keys)
+  @deliver(@session.drop())
+}
+
+test "a card that's copied within the column is left behind" with Console = FakeStdout.new() {
+  on_column = Point { x: 300.0, y: 100.0 }
+  var board = Board { inbox: ["Fix the gate"], column: ["Buy nails"], is_project_open: true }
+  board.drag("column", ["Buy nails"], on_column, Keys { control: true })
+  expect board.column == ["Buy nails"]
+  expect Console.out.utf8_lossy().ends_with("  left behind: Buy nails\n")
+
+  board.drag("inbox", ["Fix the gate"], on_column)
+  expect board.column == ["Buy nails", "Fix the gate"] and board.inbox == []
+}
