@@ -54,3 +54,26 @@ test "a card that's copied within the column is left behind" with Console = Fake
   board.drag("inbox", ["Fix the gate"], on_column)
   expect board.column == ["Buy nails", "Fix the gate"] and board.inbox == []
 }
+
+type Card = nails | gate | shed
+type Source = inbox | column
+
+table Spot | x: F64 | y: F64 {
+  notes    | 100.0  | 100.0
+  top      | 300.0  | 50.0
+  bottom   | 300.0  | 300.0
+}
+
+test "after any drags, the column repeats no card and none is lost" (
+  drags: List<(Source, List<Card>, Spot, Keys)>,
+) with Console = FakeStdout.new() {
+  all: List<Text> = ["gate", "nails", "shed"]
+  var board = Board { inbox: all, column: [], is_project_open: true }
+  for (source, chosen, spot, keys) in drags {
+    showing = if source == :inbox { board.inbox } else { board.column }
+    cards = showing.filter(card => chosen.any(each => each.name == card))
+    board.drag(source.name, cards, Point { x: spot.x, y: spot.y }, keys)
+    expect Set.of(board.column).size == board.column.size
+    expect Set.of(board.inbox + board.column) == Set.of(all)
+  }
+}
