@@ -115,7 +115,9 @@ pause over one of them keeps its `wake_at()`, but is no longer shown, and opens 
 ## Lists
 `scene.add(target, bounds, list: Layout { direction: :down, rows })` makes a target a list, which
 may also run `:right`. Each `Row` has an item's id and its bounds, and no two may share an id. A row
-isn't a target, and doesn't make its list a home, so give a list that reorders its source's id.
+isn't a target, and doesn't make its list a home, so give a list that reorders its source's id. A
+list can be asked to fetch an id that it already has, as when a card is copied within it. Decline
+that, as the demo does, or else replace the row or store the item under a new id.
 
 **The place** of a drop on a list is `:before(id)` of the first row whose middle is beyond the
 pointer, or else `:end`. The feedback and each request have it. The feedback's `line` is the y of

@@ -99,7 +99,9 @@ fn Board.insert(edit self, cards: [Text], place: Place) {
 // A real target may answer much later, once the data has arrived and been saved.
 fn Board.receive(edit self, request: Request) -> List<Notice> {
   place = @session.place_for(request, @column) else return @session.decline(request)
-  if @column.size == column_limit { return @session.decline(request) }
+
+  // No two rows of a list may share an id.
+  if @column.size == column_limit or @column.has(request.item) { return @session.decline(request) }
   @insert([request.item], place)
   @session.confirm(request)
 }
