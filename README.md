@@ -147,7 +147,7 @@ Asking changes nothing. It returns none for a request that has no place, or is n
 rows, so asking it about every item takes 2 seconds for 10,000 and minutes for 100,000. This call
 goes by the receipts instead, and places 100,000 in well under a second, in any order. It gives the
 same answers, provided that:
-- Nothing but this drop has changed the list since the latest update before it. Another drop on the
+- Nothing but this drop has changed the list since the drag's last `update`. Another drop on the
   list is such a change, and so is removing a row that has been moved away.
 - You store each item under its own id, which wasn't already a row, and confirm it before you ask
   again.
@@ -186,18 +186,30 @@ replaces a row of its own id, the place may name that row, so find the place bef
 On a PC, Alt only counts if neither Control nor Shift is held.
 
 There are no size limits. In bench/main.stet, with 100,000 items over 100,000 targets, an update
-takes about 0.5 ms, or 8 ms when it reaches another target. That second time grows with the number
-of items times the number of formats that the target lists. Over a list of 100,000 rows, an update
-takes about 0.1 ms. If nearly all of them are being dragged it takes 1 ms, or 8 ms when it reaches
-the list. Adding that list to a scene takes 2 ms, and each `place_for` reads all its rows, in 5 ms.
+takes about 0.5 ms, or 8 ms when it reaches another target, with one format on each side. Over a
+list of 100,000 rows, an update takes about 0.1 ms. If nearly all of them are being dragged it takes
+1 ms, or 8 ms when it reaches the list. Adding that list to a scene takes 2 ms, and each `place_for`
+reads all its rows, in 5 ms.
 
-Each `add_item` looks at all the items, which takes 0.05 ms for 1,000 and 6 ms for 100,000, or 15 ms
+Each `add_item` looks at all the items, which takes 0.05 ms for 1,000 and 6 ms for 100,000, or 1 ms
 more if 100,000 requests are waiting. So give a large selection to `start`: adding 10,000 items one
 by one takes 3 seconds, and 40,000 take a minute.
 
 ## Limits
 - **Items that share no home can't be recognized as the same.** If two views show one file and name
   no home in common, it can be moved from both at once, and each is then told to remove it.
+- **A copy that's waiting doesn't hold its original.** If the original is moved away first, the copy
+  has nothing to fetch, so decline it.
+- **A drop can name a row that has just been removed,** if there was no `update` between the removal
+  and the drop. So update after each `remove`. The demo doesn't, since it answers every request at
+  once, and it would panic on such a place.
+- **A folder and a file in it can be moved at once.** The file can then end up both in the folder
+  and beside it, and its `remove` can come after the folder has gone.
+- **An item can be moved into a list that another of its id is leaving,** and `remove` can't say
+  which of them it means. Decline one of the two.
+- **A large drag stalls over a target with many formats.** Each crossing of a target, or change of
+  the effect, costs the items times their formats times the target's, even if the winner stays the
+  same. For 100,000 items with 4 formats each, over a target with 200, that's about 3 seconds.
 
 ## What's proved
 **Choosing**
@@ -254,7 +266,7 @@ by one takes 3 seconds, and 40,000 take a minute.
 - Its answers keep the stored items together at the line, in that order, after the reordered rows.
   That holds if each item keeps its id, that id wasn't already a row, and nothing else changes the
   list.
-- `place_if_unchanged` answers the same requests. If the list has just gained the confirmed items,
+- `place_if_unchanged` answers the same requests. If the list has gained only the confirmed items,
   together at the line and in order, it gives the same place as `place_for`.
 
 **Opening**
@@ -282,8 +294,9 @@ distance is what std's `hypot` returns.
 Generated drags are compared with three slow models: one of the choice of target, effect and format,
 one of every notice in a series of calls, and one of a drop on a list that keeps changing. Others
 overlap on a board, which must end with each card in one list, and on a simulated disk, which must
-lose nothing, whether its program lists every target or declines the requests above. All of these add items along the way. test/large.sh runs the benchmark, test/growth.sh
-makes each kind of list very long, and each fails if it takes 30 seconds. test/arrivals.sh places
-100,000 items in each of four orders, and fails if one takes 5 seconds.
+lose nothing, whether its program lists every target or declines the requests above. All of these
+add items along the way. test/large.sh runs the benchmark, test/growth.sh makes each kind of list
+very long, and each fails if it takes 30 seconds. test/arrivals.sh places 100,000 items in each of
+four orders, and fails if one takes 5 seconds.
 
 **Checked at run time:** the delay and the drift in `Options` can't be negative.
