@@ -76,6 +76,8 @@ pub fn a_moving_item_is_never_dragged(
     _ = make(edit session, call)
   }
 
+  // A drag never holds an item that's still moving. This step spares the prover a long search.
+  prove if holds_from(session, request.item, home) { not session.ties(request, home) }
   proof_only(not (was_home and session.awaits(request) and holds_from(session, request.item, home)))
 }
 

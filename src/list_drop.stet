@@ -35,11 +35,7 @@ pub fn ListDrop.new(take landing: Landing, take fetched: List<Text>) -> ListDrop
 
   var positions = Map<Text, Size>()
   positions.reserve(fetched.size)
-  for position, id in fetched {
-    invariant every seen, at in positions { at < position and fetched[at] == seen }
-
-    positions[id] = position
-  }
+  for position, id in fetched { positions[id] = position }
 
   ListDrop { place: landing.place(), landing, fetched, positions, stored: sorted.SortedMap.new() }
 }
