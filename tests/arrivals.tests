@@ -95,3 +95,33 @@ test "a request with no place gets no answer" {
   expect session.place_for(requests[0], ids("a b c")) is none
   expect session.place_if_unchanged(requests[0]) is none
 }
+
+test "if the rows repeat an id, the first one counts" {
+  var session = picked_up("inbox", cards_called("x y"))
+  hover_at(edit session, scene_with("done", "a b c"), 20.0)
+  requests = requests_in(session.drop())
+  expect session.place_for(requests[1], ids("x a b x c")) == :before("a")
+}
+
+test "a drop that also reorders is placed by its receipts, and reports all three when abandoned" {
+  var session = picked_up("search", [card("x"), Item { ..card("b"), homes: ["docs"] }, card("y")])
+  hover_at(edit session, scene_with("docs", "a b c"), 20.0)
+  notices = session.drop()
+  requests = requests_in(notices)
+  expect notices[..2] == [:dropped("docs"), :reorder("docs", ["b"], :before("c"))]
+  expect requests.map(request => request.item) == ["x", "y"]
+
+  expect session.place_if_unchanged(requests[1]) == :before("c")
+  expect session.confirm(requests[1]) == [:remove("search", "y")]
+  expect session.place_if_unchanged(requests[0]) == :before("y")
+
+  outcome = Outcome {
+    transfer: 1,
+    source: "search",
+    received: ["y"],
+    left_behind: ["x"],
+    reordered: ["b"],
+  }
+
+  expect session.abandon(1) == [:finished(outcome)]
+}

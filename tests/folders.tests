@@ -1,8 +1,8 @@
 // Drops that overlap in time, where the item of one is the target of another.
 
-import dragdrop { Feedback, Item, Keys, Notice, Request, Session, Target }
+import dragdrop { Feedback, Item, Keys, Notice, Payload, Request, Session, Target }
 import tasks
-import ./board { hover }
+import ./board { hover, picked_up, requests_in }
 import ./desktop {
   dragging, file, folder, from_disk, on_bin, on_photos, on_trips, on_window, point_at,
 }
@@ -148,4 +148,33 @@ test "adding a folder stops a pause inside it from opening, but not one around i
   expect session.feedback().opening == "tab"
   _ = tasks.sleep(700ms)
   expect hover(edit session, path) == [:left("album"), :open("tab")]
+}
+
+test "a folder whose move has finished is reached by the next update, and not by an addition" {
+  var session = dragging([item_for("photos"), file("b")])
+  _ = hover(edit session, [folder("archive")])
+  requests = requests_in(session.drop())
+  expect session.decline(requests[0]) == []
+
+  path = [folder("window"), folder("photos")]
+  _ = session.start(Payload { source: "inbox", items: [file("x")] })
+  expect hover(edit session, path) == [:entered("window")]
+  expect session.feedback().highlight == "window"
+
+  expect session.confirm(requests[1]) is [:remove("disk", "b"), :finished(_)]
+  session.add_item(file("y"))
+  expect session.feedback() == Feedback { badge: :allowed(:move, 2, 2), highlight: "window" }
+  expect hover(edit session, path) == [:entered("photos")]
+  expect session.feedback().highlight == "photos"
+}
+
+test "a pick-up is refused for a moving item before a receiving one, whatever their order" {
+  var session = picked_up("inbox", [file("x"), file("y")])
+  _ = point_at(edit session, on_photos)
+  requests = requests_in(session.drop())
+  payload = Payload { source: "inbox", items: [item_for("photos"), file("y")] }
+  expect session.start(payload) fails :still_moving("y")
+
+  _ = session.confirm(requests[1])
+  expect session.start(payload) fails :still_receiving("photos")
 }

@@ -1,6 +1,6 @@
 // Drops whose source and target spell a format differently.
 
-import dragdrop { Item, Session, Target, Terms }
+import dragdrop { Item, Request, Session, Target, Terms }
 import ./board { hover, picked_up, requests_in }
 
 fn over_notes(accepted: Str, offered: Str) -> Session {
@@ -22,4 +22,16 @@ test "a space by a semicolon doesn't stop a drop, and the request has the source
 test "a parameter that's different, missing or quoted still stops a drop" {
   offered = each("text/plain; charset=utf-16", "text/plain", `text/plain;charset="utf-8"`)
   expect over_notes("text/plain;charset=utf-8", offered).feedback().badge == :refused
+}
+
+test "case is only ignored for the letters A to Z" {
+  label = Terms { format: "Étiquette", effects: [:move, :copy] }
+  var session =
+    picked_up("editor", [Item { id: "a", offers: [Terms { ..label, format: "étiquette" }] }])
+  _ = hover(edit session, [Target { id: "notes", accepts: [label] }])
+  expect session.feedback().badge == :refused
+
+  session.add_item(Item { id: "b", offers: [Terms { ..label, format: "ÉTIQUETTE" }] })
+  expect session.feedback().badge == :allowed(:move, 1, 2)
+  expect requests_in(session.drop()) is [Request { item: "b", format: "ÉTIQUETTE", .. }]
 }

@@ -111,3 +111,11 @@ test "a row doesn't make its list a home" {
     "milk"
   )
 }
+
+test "a row outside its list's bounds counts, so the line may be outside them too" {
+  var scene = Scene.new(), session = picked_up("inbox", [card("x")])
+  scene.add(list("done"), Rect { ..square, height: 35.0 }, list: column("a b c"))
+  hover_at(edit session, scene, 32.0)
+  expect session.feedback() == shown(:before("c"), 40.0)
+  expect requests_in(session.drop()) is [Request { item: "x", place: some(:before("c")), .. }]
+}

@@ -1,6 +1,6 @@
 // An item that shows in several views, and is picked up from one while it's moving from another.
 
-import dragdrop { Item, Keys, Outcome, Payload, Request, Session }
+import dragdrop { Item, Keys, Outcome, Payload, Request, Session, Target, Terms }
 import ./board {
   card, cards_called, hover, hover_at, ids, list, picked_up, requests_in, scene_with,
 }
@@ -70,4 +70,24 @@ test "nor does a reorder, while the rest of its drop is moving" {
   hover_at(edit session, scene_with("docs", "a b"), 90.0)
   expect session.drop() is [:dropped("docs"), :reorder(_, _, _), :fetch(_)]
   expect session.start(Payload { source: "recent", items: [card_in("docs", "a")] }) == []
+}
+
+test "an item that's being linked can be moved from another view, and only the move removes it" {
+  terms: List<Terms> = [Terms { format: "card", effects: [:move, :copy, :link] }]
+  item = Item { id: "a", offers: terms, homes: ["docs"] }
+  mail = Target { id: "mail", accepts: terms }
+  var session = picked_up("search", [item])
+  _ = hover(edit session, [mail], Keys { alt: true })
+  links = requests_in(session.drop())
+  expect links is [Request { transfer: 1, effect: :link, .. }]
+
+  _ = session.start(Payload { source: "recent", items: [item] })
+  _ = hover(edit session, [mail])
+  moves = requests_in(session.drop())
+  expect moves is [Request { transfer: 2, effect: :move, .. }]
+
+  moved = Outcome { transfer: 2, source: "recent", received: ["a"], left_behind: [] }
+  expect session.confirm(moves[0]) == [:remove("recent", "a"), :finished(moved)]
+  expect session.confirm(links[0])
+    == [:finished(Outcome { ..moved, transfer: 1, source: "search" })]
 }
