@@ -356,7 +356,7 @@ pub fn Session.place_for(self, request: Request, row_ids: [Text]) -> Place? {
       and on_list.is_place_for(place, request.item, row_ids)
   }
 
-  @transfers.place_for(request, row_ids)
+  @transfers.list_awaiting(request)?.place_for(request.item, row_ids)
 }
 
 // The same answer as `place_for`, in far less time, if nothing but this drop has changed the list.
@@ -368,7 +368,7 @@ pub fn Session.place_if_unchanged(self, request: Request) -> Place? {
       and on_list.is_place_if_unchanged(place, request.item)
   }
 
-  @transfers.place_if_unchanged(request)
+  @transfers.list_awaiting(request)?.place_if_unchanged(request.item)
 }
 
 // Says that the target has safely stored a request's item. If it was moved, the source is now told
@@ -416,7 +416,7 @@ pub fn Session.abandon(edit self, transfer: Int) -> List<Notice> {
     @awaits(request) == ((old self).awaits(request) and request.transfer != transfer)
   }
 
-  @transfers.finish(transfer)
+  @transfers.abandon(transfer)
 }
 
 // The claims above are written in terms of these definitions.

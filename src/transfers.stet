@@ -273,26 +273,13 @@ pub fn requests_for(transfer: Int, source: Str, plan: Plan, place: Place?) -> Li
   })
 }
 
-pub fn Transfers.place_for(self, request: Request, rows: [Text]) -> Place? {
+// The drop on a list that this request is part of, unless the request is no longer waiting.
+pub fn Transfers.list_awaiting(self, request: Request) -> read ListDrop? {
   claim (result is not none) == (@awaits(request) and request.place is not none)
-  claim if result is some(place) {
-    @on_list(request.transfer) is some(on_list) and on_list.is_place_for(place, request.item, rows)
+  claim if result is some(on_list) {
+    identical(some(on_list), @on_list(request.transfer)) and on_list.fetched.has(request.item)
   }
 
-  @list_awaiting(request)?.place_for(request.item, rows)
-}
-
-pub fn Transfers.place_if_unchanged(self, request: Request) -> Place? {
-  claim (result is not none) == (@awaits(request) and request.place is not none)
-  claim if result is some(place) {
-    @on_list(request.transfer) is some(on_list)
-      and on_list.is_place_if_unchanged(place, request.item)
-  }
-
-  @list_awaiting(request)?.place_if_unchanged(request.item)
-}
-
-fn Transfers.list_awaiting(self, request: Request) -> read ListDrop? {
   transfer = try @open.get(request.transfer)
   if transfer.awaited.has(request) { transfer.on_list } else { none }
 }
@@ -327,16 +314,12 @@ pub fn Transfers.answer(edit self, request: Request, is_received: Bool) -> List<
     if request.effect == :move { notices.push(:remove(request.source, request.item)) }
   }
 
-  if transfer.awaited.is_empty() {
-    notices.push(:finished(transfer.outcome(request.transfer)))
-    _ = @open.swap_remove(request.transfer)
-  }
-
+  if transfer.awaited.is_empty() { notices += finish(edit @open, request.transfer) }
   notices
 }
 
-// Ends a transfer, whether or not its requests have all been answered.
-pub fn Transfers.finish(edit self, number: Int) -> List<Notice> {
+// Finishes a transfer without waiting for the rest of its answers.
+pub fn Transfers.abandon(edit self, number: Int) -> List<Notice> {
   claim only_finishes(result)
   claim every request: Request {
     @awaits(request) == ((old self).awaits(request) and request.transfer != number)
@@ -350,7 +333,11 @@ pub fn Transfers.finish(edit self, number: Int) -> List<Notice> {
   claim @next_number == old @next_number
   claim keeps_routes(old self, self) and keeps_lists(old self, self)
 
-  transfer = @open.swap_remove(number) else return []
+  finish(edit @open, number)
+}
+
+fn finish(edit open: Map<Int, Transfer>, number: Int) -> List<Notice> {
+  transfer = open.swap_remove(number) else return []
   [:finished(transfer.outcome(number))]
 }
 
