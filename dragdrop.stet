@@ -14,14 +14,14 @@ import ./src/keys
 import ./src/notice { entries, exits, fetches, reordered_count }
 import ./src/opener { Opener, Pause }
 import ./src/order { lands_at, lifted }
-import ./src/payload { as_add_error, check_ids, has_distinct_ids }
+import ./src/payload { check_ids, has_distinct_ids }
 import ./src/rows
 import ./src/scene
 import ./src/target
 import ./src/terms
 import ./src/transfers {
-  Transfers, keeps_lists, keeps_routes, only_finishes, records_answer, removes_just, reports_ends,
-  ties_homes,
+  Ties, Transfers, free_means_not_arriving, holds_new_moves, keeps_lists, keeps_ties, only_finishes,
+  records_answer, removes_just, reports_ends, would_leave, would_receive,
 }
 
 pub type AddError = payload.AddError
@@ -84,12 +84,12 @@ pub type Session {
   }
 
   claim if @drag is some(drag) {
-    has_distinct_ids(drag.payload.items) and not @transfers.is_moving_any(drag.payload)
+    has_distinct_ids(drag.payload.items) and not @transfers.ties_up_any(drag.payload)
   }
 
-  // A drop can't go into an original that's leaving, or move one that's receiving.
+  // A drop can't go into an original that's leaving, or into one of its own items.
   claim if @drag is some(drag) {
-    not @transfers.is_filling_any(drag.payload) and every target in drag.path {
+    every target in drag.path {
       not @transfers.is_leaving(target.id) and not is_own_target(drag.payload.items, target.id)
     }
   }
@@ -117,9 +117,7 @@ pub fn Session.start(edit self, take payload: Payload) -> List<Notice> fails Sta
   }
 
   claim succeeds
-    == (has_distinct_ids(old payload.items)
-      and not (old @transfers).is_moving_any(old payload)
-      and not (old @transfers).is_filling_any(old payload))
+    == (has_distinct_ids(old payload.items) and not (old @transfers).ties_up_any(old payload))
 
   // This comes before any refusal, or the next release would drop the earlier items.
   if @drag.take() is some(earlier) { @untold = earlier.hover }
@@ -143,10 +141,10 @@ pub fn Session.add_item(edit self, take item: Item) fails AddError {
   }
 
   edit drag = @drag else fail :no_drag
-  if drag.payload.items.any(held => held.id == item.id) { fail :duplicate_item(item.id) }
+  if drag.payload.items.any(other => other.id == item.id) { fail :duplicate_item(item.id) }
+  if @transfers.is_still_moving(item, drag.payload.source) { fail :still_moving(item.id) }
+  if @transfers.is_still_receiving(item) { fail :still_receiving(item.id) }
 
-  alone = Payload { source: drag.payload.source, items: [item] }
-  @transfers.check_not_tied_up(alone) catch refusal { fail as_add_error(refusal) }
   drag.add_item(item)
 }
 
@@ -299,7 +297,7 @@ pub fn Session.drop(edit self) -> List<Notice> {
   }
 
   claim @transfers.next_number >= old @transfers.next_number
-  claim if old @drag is some(drag) { ties_homes(old @transfers, @transfers, drag.payload) }
+  claim if old @drag is some(drag) { holds_new_moves(old @transfers, @transfers, drag.payload) }
 
   // The rows that the latest update found are reordered, and none of them is fetched.
   claim every notice in result {
@@ -326,11 +324,14 @@ pub fn Session.drop(edit self) -> List<Notice> {
 
   claim if fetches(result).is_empty() { identical(@transfers, old @transfers) }
   claim does_as_shown(result, (old self).feedback())
-  claim if old @drag is some(drag) {
+  claim if old @drag is some(drag)
+      and drag.plan() is some(plan)
+      and not plan.deliveries.is_empty() {
     every id: Text {
-      @transfers.is_leaving(id) == ((old @transfers).is_leaving(id) or drag.would_move(id))
+      @transfers.is_leaving(id)
+          == ((old @transfers).is_leaving(id) or would_leave(id, drag.payload.items, plan))
         and @transfers.is_receiving(id)
-          == ((old @transfers).is_receiving(id) or drag.would_fill(id))
+          == ((old @transfers).is_receiving(id) or would_receive(id, drag.path, plan))
     }
   } else {
     identical(@transfers, old @transfers)
@@ -341,7 +342,9 @@ pub fn Session.drop(edit self) -> List<Notice> {
   notices = drag.let_go(plan.target)
   if plan.deliveries.is_empty() { return notices }
 
-  requests = @transfers.begin(drag.payload, plan, drag.landing, drag.route(plan))
+  proof free_means_not_arriving(@transfers, drag.payload)
+  ties = Ties.new(drag.payload.items, drag.path, plan)
+  requests = @transfers.begin(drag.payload, plan, drag.landing, ties)
   prove fetches(notices).is_empty()
   prove fetches(notices + requests) == fetches(requests)
   notices + requests
@@ -376,7 +379,7 @@ pub fn Session.place_if_unchanged(self, request: Request) -> Place? {
 pub fn Session.confirm(edit self, request: Request) -> List<Notice> {
   claim identical(@drag, old @drag) and identical(@untold, old @untold)
   claim reports_ends(result, old @transfers, @transfers)
-  claim keeps_routes(old @transfers, @transfers)
+  claim keeps_ties(old @transfers, @transfers)
   claim records_answer(old @transfers, @transfers, request, is_received: true)
   claim if (old self).awaits(request) and request.effect == :move {
     removes_just(result, request)
@@ -395,7 +398,7 @@ pub fn Session.confirm(edit self, request: Request) -> List<Notice> {
 pub fn Session.decline(edit self, request: Request) -> List<Notice> {
   claim identical(@drag, old @drag) and identical(@untold, old @untold)
   claim reports_ends(result, old @transfers, @transfers)
-  claim keeps_routes(old @transfers, @transfers)
+  claim keeps_ties(old @transfers, @transfers)
   claim records_answer(old @transfers, @transfers, request, is_received: false)
   claim only_finishes(result)
   claim every other: Request {
@@ -409,7 +412,7 @@ pub fn Session.decline(edit self, request: Request) -> List<Notice> {
 pub fn Session.abandon(edit self, transfer: Int) -> List<Notice> {
   claim identical(@drag, old @drag) and identical(@untold, old @untold)
   claim reports_ends(result, old @transfers, @transfers)
-  claim keeps_routes(old @transfers, @transfers)
+  claim keeps_ties(old @transfers, @transfers)
   claim keeps_lists(old @transfers, @transfers)
   claim only_finishes(result)
   claim every request: Request {
@@ -427,7 +430,7 @@ pub spec fn Session.is_over(self, target: Text) -> Bool {
     or (@untold is some(untold) and untold.entered.has(target))
 }
 
-internal spec fn Session.held(self) -> Payload? { @drag?.payload }
+internal spec fn Session.dragged(self) -> Payload? { @drag?.payload }
 
 internal spec fn Session.pause(self) -> Pause? { @drag?.opener.pause }
 
@@ -442,19 +445,17 @@ spec fn Session.has_paused_over(self, container: Text, now: MonotonicTime) -> Bo
 // Whether a drop made this request, and it hasn't been answered or abandoned.
 pub spec fn Session.awaits(self, request: Request) -> Bool { @transfers.awaits(request) }
 
-internal spec fn Session.ties(self, request: Request, target: Text) -> Bool {
-  @transfers.ties(request, target)
+internal spec fn Session.holds_for(self, request: Request, location: Text) -> Bool {
+  @transfers.holds_for(request, location)
 }
 
 // Whether a transfer's number is used up, so that no later drop can have it.
 pub spec fn Session.has_numbered(self, transfer: Int) -> Bool { transfer < @transfers.next_number }
 
 spec fn Session.can_add(self, item: Item) -> Bool {
-  held = @held() else return false
-  alone = Payload { source: held.source, items: [item] }
-  (every other in held.items { other.id != item.id })
-    and not @transfers.is_moving_any(alone)
-    and not @transfers.is_filling_any(alone)
+  dragged = @dragged() else return false
+  (every other in dragged.items { other.id != item.id })
+    and not @transfers.ties_up(item, dragged.source)
 }
 
 // Whether this request is part of what has been negotiated for the drag.

@@ -66,24 +66,24 @@ pub fn a_moving_item_is_never_dragged(
 
   var session = Session.new(options)
   for call in earlier { _ = make(edit session, call) }
-  spec was_home = holds_from(session, request.item, home)
+  spec was_home = drags_from(session, request.item, home)
   if request.effect != :move or not session.drop().has(:fetch(request)) { return proof_only(true) }
 
   for call in later {
     invariant session.has_numbered(request.transfer)
-    invariant if was_home and session.awaits(request) { session.ties(request, home) }
+    invariant if was_home and session.awaits(request) { session.holds_for(request, home) }
 
     _ = make(edit session, call)
   }
 
   // A drag never holds an item that's still moving. This step spares the prover a long search.
-  prove if holds_from(session, request.item, home) { not session.ties(request, home) }
-  proof_only(not (was_home and session.awaits(request) and holds_from(session, request.item, home)))
+  prove if drags_from(session, request.item, home) { not session.holds_for(request, home) }
+  proof_only(not (was_home and session.awaits(request) and drags_from(session, request.item, home)))
 }
 
 // Whether the drag has an item of this id that has this home, counting its source as one.
-spec fn holds_from(session: Session, id: Text, home: Text) -> Bool {
-  session.held() is some(payload) and any item in payload.items {
+spec fn drags_from(session: Session, id: Text, home: Text) -> Bool {
+  session.dragged() is some(payload) and any item in payload.items {
     item.id == id and (home == payload.source or item.homes.has(home))
   }
 }
@@ -107,9 +107,9 @@ pub fn only_the_last_pick_up_drops(
   for call in earlier { _ = make(edit session, call) }
   _ = make(edit session, :start(payload))
   for at, call in later {
-    invariant if session.held() is some(held) {
-      held.source == payload.source
-        and every item in held.items { is_gathered(item.id, payload, later[..at]) }
+    invariant if session.dragged() is some(dragged) {
+      dragged.source == payload.source
+        and every item in dragged.items { is_gathered(item.id, payload, later[..at]) }
     }
 
     _ = make(edit session, call)
@@ -210,7 +210,7 @@ fn make(edit session: Session, call: Call) -> List<Notice> {
       session.has_numbered(request.transfer)
         and if session.awaits(request) {
           (old session).awaits(request)
-            and session.ties(request, target) == (old session).ties(request, target)
+            and session.holds_for(request, target) == (old session).holds_for(request, target)
         }
     }
   }

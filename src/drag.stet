@@ -11,7 +11,7 @@ import ./payload { Item, Payload }
 import ./scene { Point, Scene }
 import ./target { Target }
 import ./terms { Effect }
-import ./transfers { Route, Transfers }
+import ./transfers { Transfers }
 
 pub type Drag {
   pub readonly payload: Payload,
@@ -139,27 +139,6 @@ pub fn Drag.let_go(self, winner: Str) -> List<Notice> {
   notices
 }
 
-// The targets that a drop would involve.
-pub fn Drag.route(self, plan: Plan) -> Route {
-  proved require @plan() == plan and not plan.deliveries.is_empty()
-  claim never panics
-  claim every id: Text {
-    result.leaving.has(id) == @would_move(id) and result.receiving.has(id) == @would_fill(id)
-  }
-
-  depth = @path.find_where(target => target.id == plan.target) else panic("a plan is for the path")
-  receiving = Set.of(@path[..=depth].map(target => target.id))
-  if plan.effect != :move { return Route { leaving: Set(), receiving } }
-
-  delivered = Set.of(plan.deliveries.map(delivery => delivery.item))
-  var leaving = Set<Text>()
-  for item in @payload.items {
-    if delivered.has(item.id) { leaving.extend(item.own_targets) }
-  }
-
-  Route { leaving, receiving }
-}
-
 fn own_targets_of(items: [Item]) -> Set<Text> {
   claim every id: Text { result.has(id) == is_own_target(items, id) }
 
@@ -205,20 +184,6 @@ pub spec fn Drag.is_aimed(self, scene: Scene, pointer: Point) -> Bool {
   }
 
   @landing is some(landing) and landing.is_for(list, pointer, plan.at_home)
-}
-
-// Whether a drop would move an item that this target stands for.
-pub spec fn Drag.would_move(self, id: Text) -> Bool {
-  @plan() is some(plan) and plan.effect == :move and any item in @payload.items {
-    item.own_targets.has(id) and any delivery in plan.deliveries { delivery.item == item.id }
-  }
-}
-
-// Whether a drop would fetch something to this target, or to one inside it.
-pub spec fn Drag.would_fill(self, id: Text) -> Bool {
-  @plan() is some(plan) and not plan.deliveries.is_empty() and any depth in 0..@path.size {
-    @path[depth].id == id and every outer in 0..depth { @path[outer].id != plan.target }
-  }
 }
 
 // `path` is all of `under_pointer` that's outside the items that are being dragged or moved.

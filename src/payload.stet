@@ -38,15 +38,6 @@ pub StartError is Shown {
 
 pub type AddError = no_drag | duplicate_item(Text) | still_moving(Text) | still_receiving(Text)
 
-// What can't be picked up can't be added either.
-pub fn as_add_error(refusal: StartError) -> AddError {
-  match refusal {
-    :duplicate_item(id) => :duplicate_item(id)
-    :still_moving(id) => :still_moving(id)
-    :still_receiving(id) => :still_receiving(id)
-  }
-}
-
 pub AddError is Shown {
   fn text(self) -> Text {
     match self {

@@ -1,11 +1,14 @@
 // The drops whose data is still on its way, and the removals that wait for it.
 
+part ties
+
 import ./landing { Landing }
 import ./list_drop { ListDrop }
 import ./negotiation { Plan, has_no_repeats }
 import ./notice { Notice, Outcome, Request, fetches, finishes }
 import ./payload { Item, Payload, StartError, has_distinct_ids }
 import ./rows { Place }
+import ./target { Target }
 
 // A number is never reused, so a late answer to one drop can't be taken for an answer to the next.
 pub type Transfers { open: Map<Int, Transfer> = Map(), pub readonly next_number: Int = 1 }
@@ -40,19 +43,9 @@ pub type Transfers { open: Map<Int, Transfer> = Map(), pub readonly next_number:
   // Nothing is on its way into an original that a receipt is going to remove.
   claim every target: Text { not (@is_leaving(target) and @is_receiving(target)) }
 
-// The targets that a transfer involves, until it has finished.
-pub data Route {
-  // Those that stand for the items that it moves.
-  leaving: Set<Text>,
-  // The one that it was dropped on, and those around that.
-  receiving: Set<Text>,
-}
-
 type Transfer {
   source: Text,
-  route: Route,
-  // The homes that each moved item named, if it named any.
-  homes: Map<Text, List<Text>>,
+  ties: Ties,
   on_list: ListDrop?,
   // Every item of the payload, even those that the target didn't ask for.
   items: List<Text>,
@@ -68,120 +61,11 @@ pub spec fn Transfers.awaits(self, request: Request) -> Bool {
 
 pub spec fn Transfers.on_list(self, number: Int) -> ListDrop? { @open.get(number)?.on_list }
 
-// Whether an unanswered move is taking an item of this id to this target, or away from it.
-pub spec fn Transfers.is_moving(self, item: Text, target: Text) -> Bool {
-  any _, transfer in @open { transfer.is_moving(item, target) }
-}
-
-spec fn Transfer.is_moving(self, item: Text, target: Text) -> Bool {
-  any request in @awaited { request.item == item and @ties(request, target) }
-}
-
-// Whether this is an unanswered move, and its item is going to this target or has it as a home.
-pub spec fn Transfers.ties(self, request: Request, target: Text) -> Bool {
-  @open.get(request.transfer) is some(transfer)
-    and transfer.awaited.has(request)
-    and transfer.ties(request, target)
-}
-
-spec fn Transfer.ties(self, request: Request, target: Text) -> Bool {
-  request.effect == :move
-    and (target == request.target
-      or target == request.source
-      or (@homes.get(request.item) is some(homes) and homes.has(target)))
-}
-
 spec fn move_same_item(one: Request, other: Request) -> Bool {
   one.effect == :move
     and other.effect == :move
     and one.source == other.source
     and one.item == other.item
-}
-
-pub fn Transfers.is_leaving(self, target: Text) -> Bool {
-  @open.any((_, transfer) => transfer.route.leaving.has(target))
-}
-
-pub fn Transfers.is_receiving(self, target: Text) -> Bool {
-  @open.any((_, transfer) => transfer.route.receiving.has(target))
-}
-
-pub fn Transfers.check_not_tied_up(self, payload: Payload) fails StartError {
-  claim succeeds == not (@is_moving_any(payload) or @is_filling_any(payload))
-
-  // Two moves of one item would leave it in two places and remove it twice. If the second took it
-  // back from its new place, they would remove it from both.
-  moving = @moving(payload.items)
-  for item in payload.items {
-    if moving.has((item.id, payload.source))
-        or item.homes.any(home => moving.has((item.id, home))) {
-      fail :still_moving(item.id)
-    }
-  }
-
-  // A folder could be fetched without what's on its way there, and then be removed with it.
-  for item in payload.items {
-    if item.own_targets.any(id => @is_receiving(id)) { fail :still_receiving(item.id) }
-  }
-}
-
-pub spec fn Transfers.is_moving_any(self, payload: Payload) -> Bool {
-  any item in payload.items {
-    @is_moving(item.id, payload.source) or any home in item.homes { @is_moving(item.id, home) }
-  }
-}
-
-pub spec fn Transfers.is_filling_any(self, payload: Payload) -> Bool {
-  any item in payload.items {
-    any id in item.own_targets { @is_receiving(id) }
-  }
-}
-
-// Pairs each of these items' ids with every target that an unanswered move is taking it to or from.
-fn Transfers.moving(self, items: [Item]) -> Set<(Text, Text)> {
-  claim every item in items {
-    every target: Text { result.has((item.id, target)) == @is_moving(item.id, target) }
-  }
-
-  var pairs = Set<(Text, Text)>()
-  if @open.is_empty() { return pairs }
-
-  ids = Set.of(items.map(item => item.id))
-  for _, transfer in @open {
-    invariant every id: Text, target: Text {
-      pairs.has((id, target))
-        == (ids.has(id)
-          and any number, seen in @open { not _rest.has(number) and seen.is_moving(id, target) })
-    }
-
-    transfer.add_moving(ids, edit pairs)
-  }
-
-  pairs
-}
-
-fn Transfer.add_moving(self, ids: Set<Text>, edit pairs: Set<(Text, Text)>) {
-  claim every id: Text, target: Text {
-    pairs.has((id, target))
-      == ((old pairs).has((id, target)) or (ids.has(id) and @is_moving(id, target)))
-  }
-
-  for request in @awaited {
-    invariant every id: Text, target: Text {
-      pairs.has((id, target))
-        == ((old pairs).has((id, target))
-          or (ids.has(id) and any seen in @awaited {
-            not _rest.has(seen) and seen.item == id and @ties(seen, target)
-          }))
-    }
-
-    if request.effect != :move or not ids.has(request.item) { continue }
-    pairs.put((request.item, request.source))
-    pairs.put((request.item, request.target))
-    if @homes.get(request.item) is some(homes) {
-      pairs.extend(homes.map(home => (request.item, home)))
-    }
-  }
 }
 
 // Returns a fetch for each of the plan's deliveries.
@@ -190,13 +74,13 @@ pub fn Transfers.begin(
   payload: Payload,
   plan: Plan,
   landing: Landing?,
-  take route: Route,
+  take ties: Ties,
 ) -> List<Notice> {
   proved require not plan.deliveries.is_empty() and has_no_repeats(plan.deliveries)
-  proved require every each in plan.deliveries { not @is_moving(each.item, payload.source) }
-  proved require has_distinct_ids(payload.items)
-  proved require every id in route.leaving { not route.receiving.has(id) and not @is_receiving(id) }
-  proved require every id in route.receiving { not @is_leaving(id) }
+  proved require every each in plan.deliveries { not @holds(each.item, payload.source) }
+  proved require if plan.effect == :move { has_homes(ties.homes, payload.items) }
+  proved require every id in ties.leaving { not ties.receiving.has(id) and not @is_receiving(id) }
+  proved require every id in ties.receiving { not @is_leaving(id) }
 
   spec expected = requests_for(old @next_number, payload.source, plan, landing?.place())
 
@@ -217,38 +101,23 @@ pub fn Transfers.begin(
       and on_list.is_unanswered()
   }
 
-  claim ties_homes(old self, self, payload)
+  claim holds_new_moves(old self, self, payload)
   claim @next_number == old @next_number + 1
   claim every id: Text {
-    @is_leaving(id) == ((old self).is_leaving(id) or (old route).leaving.has(id))
-      and @is_receiving(id) == ((old self).is_receiving(id) or (old route).receiving.has(id))
+    @is_leaving(id) == ((old self).is_leaving(id) or (old ties).leaving.has(id))
+      and @is_receiving(id) == ((old self).is_receiving(id) or (old ties).receiving.has(id))
   }
 
   requests = requests_for(@next_number, payload.source, plan, landing?.place())
   notices = requests.map(request => Notice.fetch(request))
   awaited = into_set(requests)
   items = payload.items.map(item => item.id)
-  homes = if plan.effect == :move { named_homes(payload.items) } else { Map() }
   on_list = landing.map(each => ListDrop.new(each, plan.deliveries.map(delivery => delivery.item)))
 
-  @open[@next_number] = Transfer { source: payload.source, route, homes, on_list, items, awaited }
+  @open[@next_number] = Transfer { source: payload.source, ties, on_list, items, awaited }
 
   @next_number += 1
   notices
-}
-
-fn named_homes(items: [Item]) -> Map<Text, List<Text>> {
-  proved require has_distinct_ids(items)
-  claim every item in items {
-    if result.get(item.id) is some(homes) { homes == item.homes } else { item.homes.is_empty() }
-  }
-
-  var homes = Map<Text, List<Text>>()
-  for item in items {
-    if not item.homes.is_empty() { homes[item.id] = item.homes }
-  }
-
-  homes
 }
 
 // `Set.of` would copy each request, which takes about a third of a large drop's time.
@@ -302,7 +171,7 @@ pub fn Transfers.answer(edit self, request: Request, is_received: Bool) -> List<
   }
 
   claim @next_number == old @next_number
-  claim keeps_routes(old self, self) and records_answer(old self, self, request, is_received)
+  claim keeps_ties(old self, self) and records_answer(old self, self, request, is_received)
 
   edit transfer = @open.get(request.transfer) else return []
   if not transfer.awaited.swap_remove(request) { return [] }
@@ -331,7 +200,7 @@ pub fn Transfers.abandon(edit self, number: Int) -> List<Notice> {
   }
 
   claim @next_number == old @next_number
-  claim keeps_routes(old self, self) and keeps_lists(old self, self)
+  claim keeps_ties(old self, self) and keeps_lists(old self, self)
 
   finish(edit @open, number)
 }
@@ -355,37 +224,10 @@ fn Transfer.reordered(self, item: Text) -> Bool {
   @on_list is some(on_list) and on_list.landing.reorders(item)
 }
 
-// Each new move ties its item to just its target and its homes, and the earlier ones are as they
-// were.
-pub spec fn ties_homes(before: Transfers, after: Transfers, payload: Payload) -> Bool {
-  every request: Request, target: Text {
-    if after.awaits(request) and not before.awaits(request) {
-      every item in payload.items {
-        if item.id == request.item {
-          after.ties(request, target)
-            == (request.effect == :move
-              and (target == request.target or target == payload.source or item.homes.has(target)))
-        }
-      }
-    } else {
-      after.ties(request, target) == before.ties(request, target)
-    }
-  }
-}
-
 // A transfer is said to have finished, once, by the call that leaves none of its requests waiting.
 pub spec fn reports_ends(notices: [Notice], before: Transfers, after: Transfers) -> Bool {
   every number: Int {
     finishes(notices, number) == Int(before.is_pending(number) and not after.is_pending(number))
-  }
-}
-
-// Each transfer that's still open involves the targets that it did before.
-pub spec fn keeps_routes(before: Transfers, after: Transfers) -> Bool {
-  every number, transfer in after.open {
-    before.open.get(number) is some(earlier)
-      and identical(transfer.route, earlier.route)
-      and identical(transfer.homes, earlier.homes)
   }
 }
 
