@@ -268,9 +268,7 @@ pub fn Session.drop(edit self) -> List<Notice> {
   }
 
   // No item is fetched twice.
-  claim every i in 0..fetches(result).size {
-    every j in 0..i { fetches(result)[i].item != fetches(result)[j].item }
-  }
+  claim fetches(result).all_distinct(request => request.item)
 
   // A receipt from where an item already lives would remove its only copy.
   claim if old @drag is some(drag) {

@@ -1,5 +1,7 @@
 // Where to store the items of a drop on a list, when they come in any order and the list changes.
 
+part list_drop_laws
+
 import sorted
 import ./landing { Landing }
 import ./order { is_before_first, lifted, staying }
@@ -26,9 +28,7 @@ pub type ListDrop {
   claim every id in @declined { not @is_stored(id) }
 
 pub fn ListDrop.new(take landing: Landing, take fetched: List<Text>) -> ListDrop {
-  proved require every i in 0..fetched.size {
-    every j in 0..i { fetched[i] != fetched[j] }
-  }
+  proved require fetched.all_distinct(id => id)
 
   claim identical(result.landing, old landing) and result.fetched == old fetched
   claim result.is_unanswered()
@@ -109,6 +109,12 @@ pub spec fn ListDrop.is_place_if_unchanged(self, place: Place, item: Text) -> Bo
   is_before_first(place, @fetched[at + 1..].filter(id => @is_stored(id)) + @below())
 }
 
+// The rows that end up above the fetched items: those that stay there, and then the reordered ones.
+spec fn ListDrop.above(self) -> [Text] {
+  ids = @landing.list.ids()
+  staying(ids[..@landing.gap], @landing.at_home) + lifted(ids, @landing.at_home)
+}
+
 // The rows that were below the line at the drop, and stay there.
 spec fn ListDrop.below(self) -> [Text] {
   staying(@landing.list.ids()[@landing.gap..], @landing.at_home)
@@ -138,71 +144,4 @@ pub spec fn ListDrop.has_recorded(self, before: ListDrop, item: Text, is_receive
 
 spec fn ListDrop.has_arrived(self, id: Text, rows: [Text]) -> Bool {
   rows.has(id) and not @landing.list.ids().has(id) and not @declined.has(id)
-}
-
-// Whichever of the other items have been stored, if they're together at the line and in the
-// payload's order, then they still are once this one has joined them.
-pub proof fn arrives_in_order(drop: ListDrop, at: Size, stored: [Text], place: Place) {
-  ids = drop.landing.list.ids()
-  above = staying(ids[..drop.landing.gap], drop.landing.at_home) + lifted(ids, drop.landing.at_home)
-  below = staying(ids[drop.landing.gap..], drop.landing.at_home)
-
-  require at < drop.fetched.size
-  require every i in 0..drop.fetched.size {
-    every j in 0..i { drop.fetched[i] != drop.fetched[j] }
-  }
-
-  require every id in stored { not ids.has(id) and not drop.declined.has(id) }
-
-  earlier = lifted(drop.fetched[..at], stored)
-  later = lifted(drop.fetched[at + 1..], stored)
-  rows = above + earlier + later + below
-
-  require drop.is_place_for(place, drop.fetched[at], rows)
-
-  claim is_before_first(place, later + below)
-
-  prove drop.fetched.find(drop.fetched[at]) == at
-  prove every id in above { ids.has(id) }
-  prove every id in below { ids.has(id) }
-  prove every id in drop.fetched[at + 1..] { drop.has_arrived(id, rows) == stored.has(id) }
-  prove every id in drop.fetched[..at] { drop.has_arrived(id, rows) == stored.has(id) }
-  prove drop.fetched[at + 1..].first_where(id => drop.has_arrived(id, rows)) == later.first()
-  prove drop.fetched[..at].last_where(id => drop.has_arrived(id, rows)) == earlier.last()
-  if earlier.last() is some(nearest) {
-    prove not above.has(nearest)
-    prove every i in 0..earlier.size {
-      every j in 0..i { earlier[i] != earlier[j] }
-    }
-
-    prove rows.find(nearest) == above.size + earlier.size - 1
-    prove rows[above.size + earlier.size..] == later + below
-  }
-
-  filter_all(below, id => rows.has(id))
-}
-
-// The two ways to ask agree, if the list has gained just the items that were confirmed, at the
-// line.
-pub proof fn places_agree(drop: ListDrop, at: Size, with_rows: Place, without: Place) {
-  ids = drop.landing.list.ids()
-  above = staying(ids[..drop.landing.gap], drop.landing.at_home) + lifted(ids, drop.landing.at_home)
-  stored = drop.fetched.filter(id => drop.is_stored(id))
-
-  require at < drop.fetched.size and drop.may_answer(drop.fetched[at])
-  require drop.is_place_for(with_rows, drop.fetched[at], above + stored + drop.below())
-  require drop.is_place_if_unchanged(without, drop.fetched[at])
-
-  claim with_rows == without
-
-  earlier = drop.fetched[..at]
-  later = drop.fetched[at + 1..]
-  filter_same(earlier, id => drop.is_stored(id), id => stored.has(id))
-  filter_same(later, id => drop.is_stored(id), id => stored.has(id))
-  prove drop.fetched == earlier + [drop.fetched[at]] + later
-  prove stored == lifted(earlier, stored) + lifted(later, stored)
-  prove above + stored + drop.below()
-    == above + lifted(earlier, stored) + lifted(later, stored) + drop.below()
-  arrives_in_order(drop, at, stored, with_rows)
-  prove drop.fetched.find(drop.fetched[at]) == at
 }

@@ -165,9 +165,7 @@ pub spec fn is_agreed(plan: Plan, target: Target, payload: Payload, wanted: Effe
 }
 
 pub spec fn has_no_repeats(list: [Delivery]) -> Bool {
-  every i in 0..list.size {
-    every j in 0..i { list[i].item != list[j].item }
-  }
+  list.all_distinct(delivery => delivery.item)
 }
 
 spec fn is_chosen(target: Target, items: [Item], wanted: Effect?, effect: Effect) -> Bool {

@@ -59,8 +59,4 @@ pub fn check_ids(items: [Item]) fails StartError {
   }
 }
 
-pub spec fn has_distinct_ids(items: [Item]) -> Bool {
-  every i in 0..items.size {
-    every j in 0..i { items[i].id != items[j].id }
-  }
-}
+pub spec fn has_distinct_ids(items: [Item]) -> Bool { items.all_distinct(item => item.id) }

@@ -85,11 +85,7 @@ fn RowList.span(self, bounds: Rect) -> Span {
 
 // The claims above are written in terms of these definitions.
 
-pub spec fn has_distinct_rows(rows: [Row]) -> Bool {
-  every i in 0..rows.size {
-    every j in 0..i { rows[i].id != rows[j].id }
-  }
-}
+pub spec fn has_distinct_rows(rows: [Row]) -> Bool { rows.all_distinct(row => row.id) }
 
 pub spec fn RowList.is_made_of(self, layout: Layout, bounds: Rect) -> Bool {
   @direction == layout.direction and identical(@rows, layout.rows) and identical(@bounds, bounds)
