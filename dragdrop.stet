@@ -378,7 +378,7 @@ pub fn Session.confirm(edit self, request: Request) -> List<Notice> {
   claim identical(@drag, old @drag) and identical(@untold, old @untold)
   claim reports_ends(result, old @transfers, @transfers)
   claim keeps_ties(old @transfers, @transfers)
-  claim records_answer(old @transfers, @transfers, request, is_received: true)
+  claim records_answer(old @transfers, @transfers, request, :confirmed)
   claim if (old self).awaits(request) and request.effect == :move {
     removes_just(result, request)
   } else {
@@ -389,7 +389,7 @@ pub fn Session.confirm(edit self, request: Request) -> List<Notice> {
     @awaits(other) == ((old self).awaits(other) and other != request)
   }
 
-  @transfers.answer(request, is_received: true)
+  @transfers.answer(request, :confirmed)
 }
 
 // Says that a request's item couldn't be fetched or stored, so the source keeps it.
@@ -397,13 +397,13 @@ pub fn Session.decline(edit self, request: Request) -> List<Notice> {
   claim identical(@drag, old @drag) and identical(@untold, old @untold)
   claim reports_ends(result, old @transfers, @transfers)
   claim keeps_ties(old @transfers, @transfers)
-  claim records_answer(old @transfers, @transfers, request, is_received: false)
+  claim records_answer(old @transfers, @transfers, request, :declined)
   claim only_finishes(result)
   claim every other: Request {
     @awaits(other) == ((old self).awaits(other) and other != request)
   }
 
-  @transfers.answer(request, is_received: false)
+  @transfers.answer(request, :declined)
 }
 
 // Declines all of a transfer's unanswered requests, as when the user stops it or it takes too long.

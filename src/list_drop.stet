@@ -4,6 +4,7 @@ part list_drop_laws
 
 import sorted
 import ./landing { Landing }
+import ./notice { Answer }
 import ./order { is_before_first, lifted, staying }
 import ./rows { Place }
 
@@ -15,17 +16,18 @@ pub type ListDrop {
   // The items that were asked for, in the payload's order.
   pub readonly fetched: List<Text>,
   positions: Map<Text, Size>,
-  // The positions of the items that have been confirmed, and weren't rows at the drop.
+  // Each of those items' answers so far, by its position.
+  answers: List<Answer?>,
+  // An index of `answers`, for finding the next stored item without a search. The claims keep the
+  // two in step.
   stored: sorted.SortedMap<Int, ()>,
-  // If one of these is a row, something else put it there, so it says nothing about the line.
-  declined: Set<Text> = Set(),
 }
   claim is_before_first(@place, @below())
   claim every position, id in @fetched { @positions.get(id) == position }
   claim every id, position in @positions { position < @fetched.size and @fetched[position] == id }
+  claim @answers.size == @fetched.size
   claim @stored.is_valid() and every entry in @stored.entries() { 0 <= entry.key < @fetched.size }
-  claim every id in @landing.list.ids() { not @is_stored(id) }
-  claim every id in @declined { not @is_stored(id) }
+  claim every position, id in @fetched { @stored.has(position) == @is_stored(id) }
 
 pub fn ListDrop.new(take landing: Landing, take fetched: List<Text>) -> ListDrop {
   proved require fetched.all_distinct(id => id)
@@ -37,19 +39,27 @@ pub fn ListDrop.new(take landing: Landing, take fetched: List<Text>) -> ListDrop
   positions.reserve(fetched.size)
   for position, id in fetched { positions[id] = position }
 
-  ListDrop { place: landing.place(), landing, fetched, positions, stored: sorted.SortedMap.new() }
-}
-
-pub fn ListDrop.record(edit self, item: Text, is_received: Bool) {
-  proved require @fetched.has(item) and @may_answer(item)
-  claim @has_recorded(old self, item, is_received)
-
-  if not is_received {
-    @declined.put(item)
-  } else if @landing.list.position(item) is none {
-    _ = @stored.put(@position(item), ())
+  answers: List<Answer?> = List.filled(fetched.size, none)
+  ListDrop {
+    place: landing.place(),
+    landing,
+    fetched,
+    positions,
+    answers,
+    stored: sorted.SortedMap.new(),
   }
 }
+
+pub fn ListDrop.record(edit self, item: Text, answer: Answer) {
+  proved require @fetched.has(item) and @answer_to(item) is none
+  claim @has_recorded(old self, item, answer)
+
+  position = @position(item)
+  @answers[position] = answer
+  if answer == :confirmed and @landing.list.position(item) is none { _ = @stored.put(position, ()) }
+}
+
+pub fn ListDrop.answer_to(self, item: Text) -> Answer? { @answers[try @positions.get(item)] }
 
 fn ListDrop.position(self, item: Text) -> Size {
   proved require @fetched.has(item)
@@ -76,17 +86,26 @@ pub fn ListDrop.place_for(self, item: Text, rows: [Text]) -> Place {
   claim @is_place_for(result, item, rows)
 
   at = @position(item)
-  added = Set.of(rows.filter(id => @landing.list.position(id) is none and not @declined.has(id)))
-  prove every id: Text { added.has(id) == @has_arrived(id, rows) }
-  prove @fetched[at + 1..].find_where(id => added.has(id))
+  added = Set.of(rows.filter(id => @landing.list.position(id) is none))
+  prove every id: Text { @is_arrival(id, added) == @has_arrived(id, rows) }
+  prove @fetched[at + 1..].find_where(id => @is_arrival(id, added))
     == @fetched[at + 1..].find_where(id => @has_arrived(id, rows))
-  prove @fetched[..at].find_last_where(id => added.has(id))
+  prove @fetched[..at].find_last_where(id => @is_arrival(id, added))
     == @fetched[..at].find_last_where(id => @has_arrived(id, rows))
-  if @fetched[at + 1..].first_where(id => added.has(id)) is some(next) { return :before(next) }
+  if @fetched[at + 1..].first_where(id => @is_arrival(id, added)) is some(next) {
+    return :before(next)
+  }
 
-  earlier = @fetched[..at].last_where(id => added.has(id)) else return @landing.place_among(rows)
+  earlier =
+    @fetched[..at].last_where(id => @is_arrival(id, added)) else return @landing.place_among(rows)
   position = rows.find(earlier) else panic("what was added is a row")
   Place.before_or_end(rows.get(position + 1))
+}
+
+// If a declined item has been added to the list, something else put it there, so it says nothing
+// about the line.
+fn ListDrop.is_arrival(self, id: Text, added: Set<Text>) -> Bool {
+  added.has(id) and @answer_to(id) != :declined
 }
 
 // The claims above are written in terms of these definitions.
@@ -120,28 +139,24 @@ spec fn ListDrop.below(self) -> [Text] {
   staying(@landing.list.ids()[@landing.gap..], @landing.at_home)
 }
 
+// An item that was already a row at the drop can't mark a place, even once it's confirmed.
 spec fn ListDrop.is_stored(self, id: Text) -> Bool {
-  @positions.get(id) is some(position) and @stored.has(position)
-}
-
-pub spec fn ListDrop.may_answer(self, id: Text) -> Bool {
-  not @is_stored(id) and not @declined.has(id)
+  @positions.get(id) is some(position)
+    and @answers[position] == :confirmed
+    and not @landing.list.ids().has(id)
 }
 
 pub spec fn ListDrop.is_unanswered(self) -> Bool {
-  every id: Text { @may_answer(id) }
+  every id: Text { @answer_to(id) is none }
 }
 
 // This is the same drop, with one more answer.
-pub spec fn ListDrop.has_recorded(self, before: ListDrop, item: Text, is_received: Bool) -> Bool {
+pub spec fn ListDrop.has_recorded(self, before: ListDrop, item: Text, answer: Answer) -> Bool {
   identical(@landing, before.landing) and @fetched == before.fetched and every id: Text {
-    @is_stored(id)
-        == (before.is_stored(id)
-          or (id == item and is_received and not @landing.list.ids().has(id)))
-      and @declined.has(id) == (before.declined.has(id) or (id == item and not is_received))
+    @answer_to(id) == if id == item { some(answer) } else { before.answer_to(id) }
   }
 }
 
 spec fn ListDrop.has_arrived(self, id: Text, rows: [Text]) -> Bool {
-  rows.has(id) and not @landing.list.ids().has(id) and not @declined.has(id)
+  rows.has(id) and not @landing.list.ids().has(id) and @answer_to(id) != :declined
 }

@@ -12,7 +12,7 @@ pub proof fn arrives_in_order(drop: ListDrop, at: Size, stored: [Text], place: P
   require at < drop.fetched.size
   require drop.fetched.all_distinct(id => id)
 
-  require every id in stored { not ids.has(id) and not drop.declined.has(id) }
+  require every id in stored { not ids.has(id) and drop.answer_to(id) != :declined }
 
   earlier = lifted(drop.fetched[..at], stored)
   later = lifted(drop.fetched[at + 1..], stored)
@@ -47,7 +47,7 @@ pub proof fn places_agree(drop: ListDrop, at: Size, with_rows: Place, without: P
   below = drop.below()
   stored = drop.fetched.filter(id => drop.is_stored(id))
 
-  require at < drop.fetched.size and drop.may_answer(drop.fetched[at])
+  require at < drop.fetched.size and not drop.is_stored(drop.fetched[at])
   require drop.is_place_for(with_rows, drop.fetched[at], above + stored + below)
   require drop.is_place_if_unchanged(without, drop.fetched[at])
 

@@ -34,6 +34,9 @@ pub data Request {
   place: Place? = none,
 }
 
+// What the program has said about a request.
+pub type Answer = confirmed | declined
+
 // Each item of the payload is in one of the three lists, in the payload's order.
 pub data Outcome {
   transfer: Int,

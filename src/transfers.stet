@@ -5,7 +5,7 @@ part ties
 import ./landing { Landing }
 import ./list_drop { ListDrop }
 import ./negotiation { Plan, has_no_repeats }
-import ./notice { Notice, Outcome, Request, fetches, finishes }
+import ./notice { Answer, Notice, Outcome, Request, fetches, finishes }
 import ./payload { Item, Payload, StartError, has_distinct_ids }
 import ./rows { Place }
 import ./target { Target }
@@ -22,7 +22,7 @@ pub type Transfers { open: Map<Int, Transfer> = Map(), pub readonly next_number:
     every request in transfer.awaited {
       (request.place is none) == (transfer.on_list is none)
         and if transfer.on_list is some(on_list) {
-          on_list.fetched.has(request.item) and on_list.may_answer(request.item)
+          on_list.fetched.has(request.item) and on_list.answer_to(request.item) is none
         }
     }
   }
@@ -50,6 +50,8 @@ type Transfer {
   // Every item of the payload, even those that the target didn't ask for.
   items: List<Text>,
   awaited: Set<Request>,
+  // The confirmed items, for the outcome. A drop on a list also needs to know their order, and
+  // which were declined, so `on_list` keeps each answer by its position.
   received: Set<Text> = Set(),
 }
 
@@ -154,8 +156,8 @@ pub fn Transfers.list_awaiting(self, request: Request) -> read ListDrop? {
 }
 
 // Takes the first answer to a request, and ignores any other.
-pub fn Transfers.answer(edit self, request: Request, is_received: Bool) -> List<Notice> {
-  claim if is_received and request.effect == :move and (old self).awaits(request) {
+pub fn Transfers.answer(edit self, request: Request, answer: Answer) -> List<Notice> {
+  claim if answer == :confirmed and request.effect == :move and (old self).awaits(request) {
     removes_just(result, request)
   } else {
     only_finishes(result)
@@ -171,14 +173,14 @@ pub fn Transfers.answer(edit self, request: Request, is_received: Bool) -> List<
   }
 
   claim @next_number == old @next_number
-  claim keeps_ties(old self, self) and records_answer(old self, self, request, is_received)
+  claim keeps_ties(old self, self) and records_answer(old self, self, request, answer)
 
   edit transfer = @open.get(request.transfer) else return []
   if not transfer.awaited.swap_remove(request) { return [] }
-  if edit transfer.on_list is some(on_list) { on_list.record(request.item, is_received) }
+  if edit transfer.on_list is some(on_list) { on_list.record(request.item, answer) }
 
   var notices = List<Notice>()
-  if is_received {
+  if answer == :confirmed {
     transfer.received.add(request.item)
     if request.effect == :move { notices.push(:remove(request.source, request.item)) }
   }
@@ -241,13 +243,13 @@ pub spec fn records_answer(
   before: Transfers,
   after: Transfers,
   request: Request,
-  is_received: Bool,
+  answer: Answer,
 ) -> Bool {
   every number, transfer in after.open {
     if number == request.transfer
         and before.awaits(request)
         and before.on_list(number) is some(earlier) {
-      transfer.on_list is some(on_list) and on_list.has_recorded(earlier, request.item, is_received)
+      transfer.on_list is some(on_list) and on_list.has_recorded(earlier, request.item, answer)
     } else {
       identical(transfer.on_list, before.on_list(number))
     }
