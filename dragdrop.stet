@@ -74,11 +74,15 @@ pub data Feedback {
 pub type Session {
   options: Options,
   drag: Drag? = none,
-  // The targets of a drag that has ended, until they're told. A refused `start` can't tell them.
-  untold: Hover? = none,
+  // The targets that think that a drag is over them. A refused `start` and `add_item` return no
+  // notices, so a target that the drag has lost stays here until a later call gives it its `left`.
+  hover: Hover = Hover.new(),
   transfers: Transfers = Transfers.new(),
 }
-  claim @drag is none or @untold is none
+  claim if @drag is some(drag) {
+    every target in drag.path { @hover.entered.has(target.id) }
+  }
+
   claim if @drag is some(drag) {
     drag.opener.delay == @options.open_delay and identical(drag.opener.drift, @options.pause_drift)
   }
@@ -106,7 +110,10 @@ pub fn Session.new(options: Options = Options {}) -> Session {
 // when its button's release was lost, is canceled, even if this payload is refused. Its targets are
 // then told by the next `update`, `drop`, `cancel` or successful `start`.
 pub fn Session.start(edit self, take payload: Payload) -> List<Notice> fails StartError {
-  claim if succeeds { tells_targets(result, old self, self) and @untold is none }
+  claim if succeeds {
+    tells_targets(result, old self, self) and @hover.entered.is_empty()
+  }
+
   claim if fails { @drag is none and tells_targets([], old self, self) }
   claim identical(@transfers, old @transfers) and if succeeds { only_hovers(result) }
   claim if succeeds {
@@ -120,14 +127,13 @@ pub fn Session.start(edit self, take payload: Payload) -> List<Notice> fails Sta
     == (has_distinct_ids(old payload.items) and not (old @transfers).ties_up_any(old payload))
 
   // This comes before any refusal, or the next release would drop the earlier items.
-  if @drag.take() is some(earlier) { @untold = earlier.hover }
+  @drag = none
 
   check_ids(payload.items)
   @transfers.check_not_tied_up(payload)
 
-  notices = @cancel()
   @drag = Drag.new(payload, Opener.new(@options.open_delay, @options.pause_drift))
-  notices
+  @hover.end(winner: none)
 }
 
 // Puts one more of the source's items at the end of the payload. The drag stays where it is, so no
@@ -135,7 +141,7 @@ pub fn Session.start(edit self, take payload: Payload) -> List<Notice> fails Sta
 pub fn Session.add_item(edit self, take item: Item) fails AddError {
   claim succeeds == (old self).can_add(old item)
   claim if fails { identical(self, old self) }
-  claim identical(@transfers, old @transfers) and tells_targets([], old self, self)
+  claim identical(@transfers, old @transfers) and identical(@hover, old @hover)
   claim if succeeds {
     old @drag is some(before) and @drag is some(drag) and drag.has_added(old item, before)
   }
@@ -164,12 +170,12 @@ pub fn Session.update(
       or (notice is :open(id) and @is_over(id) and (old self).has_paused_over(id, now))
   }
 
-  claim @drag?.payload == (old @drag)?.payload and @untold is none
+  claim @drag?.payload == (old @drag)?.payload
+  claim every id: Text { @is_over(id) == @reaches(id) }
   claim if @drag is none { only_hovers(result) }
   claim if @pause() is some(pause) { @reaches(pause.container) }
   claim if @drag is some(drag) {
     is_reachable_part(drag.path, scene.targets_at(pointer), drag.payload.items, @transfers)
-      and drag.has_told_targets()
       and drag.has_seen(scene, pointer)
       and drag.is_aimed(scene, pointer)
       and drag.wanted == keys.wanted_effect(@options.convention)
@@ -181,9 +187,10 @@ pub fn Session.update(
     }
   }
 
-  edit drag = @drag else return @cancel()
+  edit drag = @drag else return @hover.end(winner: none)
   wanted = keys.wanted_effect(@options.convention)
-  var notices = drag.move_over(scene, pointer, wanted, @transfers)
+  drag.move_over(scene, pointer, wanted, @transfers)
+  var notices = @hover.move_to(drag.path)
   if drag.opener.update(drag.path, pointer, now) is some(id) { notices.push(:open(id)) }
   notices
 }
@@ -240,17 +247,16 @@ pub fn Session.feedback(self) -> Feedback {
 
 // Ends the drag, if there is one, with no drop.
 pub fn Session.cancel(edit self) -> List<Notice> {
-  claim tells_targets(result, old self, self) and @drag is none and @untold is none
+  claim tells_targets(result, old self, self) and @drag is none and @hover.entered.is_empty()
   claim identical(@transfers, old @transfers) and only_hovers(result)
 
-  if @drag.take() is some(drag) { return drag.hover.end(winner: none) }
-  untold = @untold.take() else return []
-  untold.end(winner: none)
+  @drag = none
+  @hover.end(winner: none)
 }
 
 // Ends the drag by doing what the feedback shows. If no target is highlighted, that's a cancel.
 pub fn Session.drop(edit self) -> List<Notice> {
-  claim tells_targets(result, old self, self) and @drag is none and @untold is none
+  claim tells_targets(result, old self, self) and @drag is none and @hover.entered.is_empty()
   claim every id: Text {
     result.has(:dropped(id)) == ((old self).feedback().highlight == id)
   }
@@ -335,9 +341,9 @@ pub fn Session.drop(edit self) -> List<Notice> {
     identical(@transfers, old @transfers)
   }
 
-  drag = @drag.take() else return @cancel()
-  plan = drag.plan() else return drag.hover.end(winner: none)
-  notices = drag.let_go(plan.target)
+  drag = @drag.take() else return @hover.end(winner: none)
+  plan = drag.plan() else return @hover.end(winner: none)
+  notices = @hover.end(plan.target) + drag.reorders(plan.target)
   if plan.deliveries.is_empty() { return notices }
 
   proof free_means_not_arriving(@transfers, drag.payload)
@@ -375,7 +381,7 @@ pub fn Session.place_if_unchanged(self, request: Request) -> Place? {
 // Says that the target has safely stored a request's item. If it was moved, the source is now told
 // to remove it. This does nothing if the request was already answered or abandoned.
 pub fn Session.confirm(edit self, request: Request) -> List<Notice> {
-  claim identical(@drag, old @drag) and identical(@untold, old @untold)
+  claim identical(@drag, old @drag) and identical(@hover, old @hover)
   claim reports_ends(result, old @transfers, @transfers)
   claim keeps_ties(old @transfers, @transfers)
   claim records_answer(old @transfers, @transfers, request, :confirmed)
@@ -394,7 +400,7 @@ pub fn Session.confirm(edit self, request: Request) -> List<Notice> {
 
 // Says that a request's item couldn't be fetched or stored, so the source keeps it.
 pub fn Session.decline(edit self, request: Request) -> List<Notice> {
-  claim identical(@drag, old @drag) and identical(@untold, old @untold)
+  claim identical(@drag, old @drag) and identical(@hover, old @hover)
   claim reports_ends(result, old @transfers, @transfers)
   claim keeps_ties(old @transfers, @transfers)
   claim records_answer(old @transfers, @transfers, request, :declined)
@@ -408,7 +414,7 @@ pub fn Session.decline(edit self, request: Request) -> List<Notice> {
 
 // Declines all of a transfer's unanswered requests, as when the user stops it or it takes too long.
 pub fn Session.abandon(edit self, transfer: Int) -> List<Notice> {
-  claim identical(@drag, old @drag) and identical(@untold, old @untold)
+  claim identical(@drag, old @drag) and identical(@hover, old @hover)
   claim reports_ends(result, old @transfers, @transfers)
   claim keeps_ties(old @transfers, @transfers)
   claim keeps_lists(old @transfers, @transfers)
@@ -423,10 +429,7 @@ pub fn Session.abandon(edit self, transfer: Int) -> List<Notice> {
 // The claims above are written in terms of these definitions.
 
 // Whether a target has been told that a drag entered, and not yet that it left or dropped.
-pub spec fn Session.is_over(self, target: Text) -> Bool {
-  (@drag is some(drag) and drag.hover.entered.has(target))
-    or (@untold is some(untold) and untold.entered.has(target))
-}
+pub spec fn Session.is_over(self, target: Text) -> Bool { @hover.entered.has(target) }
 
 internal spec fn Session.dragged(self) -> Payload? { @drag?.payload }
 

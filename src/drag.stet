@@ -1,7 +1,6 @@
 // A payload that's being dragged: what it's over, and what dropping it there would do.
 
 import ./aim { Aim }
-import ./hover { Hover, reports_change }
 import ./landing { Landing }
 import ./negotiation { Plan, negotiate }
 import ./notice { Notice, reordered_count }
@@ -25,20 +24,10 @@ pub type Drag {
   pub readonly agreed: Plan? = none,
   // Where the drop would land, if that target is a list and the drop would change it.
   pub readonly landing: Landing? = none,
-  pub readonly hover: Hover = Hover.new(),
-  // Whether an added item has barred some targets, which haven't been told yet that the drag left.
-  owes_left: Bool = false,
   pub opener: Opener,
 }
   // The plan is never out of date.
   claim @agreed == negotiate(@payload, @path, @wanted)
-  claim every id: Text {
-    if any target in @path { target.id == id } {
-      @hover.entered.has(id)
-    } else {
-      @owes_left or not @hover.entered.has(id)
-    }
-  }
   claim every id: Text { @own_targets.has(id) == is_own_target(@payload.items, id) }
   claim if @landing is some(landing) {
     @agreed is some(plan)
@@ -56,12 +45,10 @@ pub fn Drag.move_over(
   pointer: Point,
   wanted: Effect?,
   transfers: Transfers,
-) -> List<Notice> {
+) {
   claim is_reachable_part(@path, scene.targets_at(pointer), @payload.items, transfers)
-  claim @is_aimed(scene, pointer) and @has_seen(scene, pointer) and @has_told_targets()
+  claim @is_aimed(scene, pointer) and @has_seen(scene, pointer)
   claim @wanted == wanted and @payload == old @payload
-  claim reports_change(result, old @hover.entered, @hover.entered)
-  claim every notice in result { notice is :entered(_) | :left(_) }
 
   // What's dropped into a folder that's being moved would be removed along with it.
   var under_pointer = scene.targets_at(pointer)
@@ -71,18 +58,14 @@ pub fn Drag.move_over(
   if barred is some(depth) { under_pointer.truncate(depth) }
 
   // Most movements change nothing, and negotiating looks at every item.
-  var notices = List<Notice>()
-  if under_pointer != @path or wanted != @wanted or @owes_left {
+  if under_pointer != @path or wanted != @wanted {
     @path = under_pointer
     @wanted = wanted
     @agreed = negotiate(@payload, @path, wanted)
-    notices = @hover.move_to(Set.of(@path.map(target => target.id)))
-    @owes_left = false
   }
 
   @aim = Aim.new(scene, pointer, @path)
   @landing = if @agreed is some(plan) { @aim?.landing_for(plan) } else { none }
-  notices
 }
 
 pub fn Drag.add_item(edit self, take item: Item) {
@@ -92,7 +75,6 @@ pub fn Drag.add_item(edit self, take item: Item) {
   @own_targets.extend(item.own_targets)
   if @path.find_where(target => @own_targets.has(target.id)) is some(depth) {
     @path.truncate(depth)
-    @owes_left = true
   }
 
   @payload.items.push(item)
@@ -112,31 +94,21 @@ pub fn Drag.plan(self) -> read Plan? {
   if plan.deliveries.is_empty() and @landing is none { none } else { plan }
 }
 
-// What a drop says before it fetches anything.
-pub fn Drag.let_go(self, winner: Str) -> List<Notice> {
-  claim reports_change(result, @hover.entered, Set())
-  claim every id: Text {
-    result.has(:dropped(id)) == (id == winner and @hover.entered.has(id))
-  }
-
-  claim every notice in result { notice is :left(_) | :dropped(_) | :reorder(_, _, _) }
+// The notice for the rows that a drop would reorder, if there are any.
+pub fn Drag.reorders(self, winner: Str) -> List<Notice> {
   claim reordered_count(result) == (@landing?.reordered_count() else 0)
   claim every notice in result {
-    if notice is :reorder(list, items, place) {
-      list == winner
-        and @landing is some(landing)
-        and items == lifted(landing.list.ids(), landing.at_home)
-        and lands_at(landing.list.ids(), items, place, landing.gap)
-        and place == landing.place()
-    }
+    notice is :reorder(list, items, place)
+      and list == winner
+      and @landing is some(landing)
+      and items == lifted(landing.list.ids(), landing.at_home)
+      and lands_at(landing.list.ids(), items, place, landing.gap)
+      and place == landing.place()
   }
 
-  var notices = @hover.end(winner)
-  if @landing is some(landing) and landing.reordered_count() > 0 {
-    notices.push(:reorder(winner, landing.reordered(), landing.place()))
-  }
-
-  notices
+  landing = @landing else return []
+  if landing.reordered_count() == 0 { return [] }
+  [:reorder(winner, landing.reordered(), landing.place())]
 }
 
 fn own_targets_of(items: [Item]) -> Set<Text> {
@@ -155,7 +127,6 @@ pub spec fn Drag.has_added(self, item: Item, before: Drag) -> Bool {
     and @payload.items == before.payload.items + [item]
     and @path == before.path[..(reach else before.path.size)]
     and @wanted == before.wanted
-    and identical(@hover, before.hover)
     and identical(@opener, before.opener)
     and every scene: Scene, pointer: Point {
       if before.has_seen(scene, pointer) { @has_seen(scene, pointer) and @is_aimed(scene, pointer) }
@@ -165,13 +136,6 @@ pub spec fn Drag.has_added(self, item: Item, before: Drag) -> Bool {
 // The drag has kept this pointer, and this scene's rows for each target that it reaches.
 pub spec fn Drag.has_seen(self, scene: Scene, pointer: Point) -> Bool {
   @aim is some(aim) and aim.is_from(scene, pointer, @path)
-}
-
-// The targets that think that the drag is over them are just those that it reaches.
-pub spec fn Drag.has_told_targets(self) -> Bool {
-  every id: Text {
-    @hover.entered.has(id) == any target in @path { target.id == id }
-  }
 }
 
 // The landing is the one for this pointer, and for the winning target's rows in this scene.
