@@ -177,7 +177,7 @@ pub fn Session.update(
   claim if @drag is some(drag) {
     is_reachable_part(drag.path, scene.targets_at(pointer), drag.payload.items, @transfers)
       and drag.has_seen(scene, pointer)
-      and drag.is_aimed(scene, pointer)
+      and drag.prospect.is_aimed(scene, pointer)
       and drag.wanted == keys.wanted_effect(@options.convention)
   }
 
@@ -220,9 +220,10 @@ pub fn Session.feedback(self) -> Feedback {
     }
 
   claim (result.badge is :allowed(_, _, _))
-    == (@drag?.agreed is some(plan) and (plan.deliveries.size > 0 or @drag?.landing is not none))
+    == (@drag?.prospect.agreement is some(agreement)
+      and (agreement.deliveries.size > 0 or @drag?.prospect.landing is not none))
 
-  claim if @drag?.landing is some(landing) {
+  claim if @drag?.prospect.landing is some(landing) {
     result.place == landing.place()
       and identical(result.line, some(landing.list.line_at(landing.gap)))
   } else {
@@ -233,15 +234,16 @@ pub fn Session.feedback(self) -> Feedback {
 
   drag = @drag else return Feedback { badge: :hidden }
   opening = drag.opening()
-  plan = drag.plan() else return Feedback { badge: :refused, opening }
-  taken = plan.deliveries.size + (drag.landing?.reordered_count() else 0)
+  plan = drag.prospect.plan() else return Feedback { badge: :refused, opening }
+  landing = drag.prospect.landing
+  taken = plan.deliveries.size + (landing?.reordered_count() else 0)
   badge = Badge.allowed(plan.effect, taken, drag.payload.items.size)
   Feedback {
     badge,
     highlight: plan.target,
     opening,
-    place: drag.landing?.place(),
-    line: drag.landing?.line(),
+    place: landing?.place(),
+    line: landing?.line(),
   }
 }
 
@@ -308,7 +310,7 @@ pub fn Session.drop(edit self) -> List<Notice> {
     if notice is :reorder(list, items, place) {
       list == (old self).feedback().highlight
         and place == (old self).feedback().place
-        and (old @drag)?.landing is some(landing)
+        and (old @drag)?.prospect.landing is some(landing)
         and items == lifted(landing.list.ids(), landing.at_home)
         and lands_at(landing.list.ids(), items, place, landing.gap)
         and every request in fetches(result) { not items.has(request.item) }
@@ -318,7 +320,7 @@ pub fn Session.drop(edit self) -> List<Notice> {
   // `place_for` goes by each drop's own rows and items.
   claim every number: Int {
     if @transfers.on_list(number) is some(on_list) and number == old @transfers.next_number {
-      identical(some(on_list.landing), (old @drag)?.landing)
+      identical(some(on_list.landing), (old @drag)?.prospect.landing)
         and on_list.fetched == fetches(result).map(request => request.item)
         and on_list.is_unanswered()
     } else {
@@ -329,7 +331,7 @@ pub fn Session.drop(edit self) -> List<Notice> {
   claim if fetches(result).is_empty() { identical(@transfers, old @transfers) }
   claim does_as_shown(result, (old self).feedback())
   claim if old @drag is some(drag)
-      and drag.plan() is some(plan)
+      and drag.prospect.plan() is some(plan)
       and not plan.deliveries.is_empty() {
     every id: Text {
       @transfers.is_leaving(id)
@@ -342,15 +344,18 @@ pub fn Session.drop(edit self) -> List<Notice> {
   }
 
   drag = @drag.take() else return @hover.end(winner: none)
-  plan = drag.plan() else return @hover.end(winner: none)
-  notices = @hover.end(plan.target) + drag.reorders(plan.target)
+  plan = drag.prospect.plan() else return @hover.end(winner: none)
+  notices = @hover.end(plan.target) + drag.prospect.reorders(plan.target)
+  prove fetches(notices).is_empty()
+  prove reordered_count(notices) == (drag.prospect.landing?.reordered_count() else 0)
   if plan.deliveries.is_empty() { return notices }
 
   proof free_means_not_arriving(@transfers, drag.payload)
   ties = Ties.new(drag.payload.items, drag.path, plan)
-  requests = @transfers.begin(drag.payload, plan, drag.landing, ties)
-  prove fetches(notices).is_empty()
+  requests = @transfers.begin(drag.payload, plan, drag.prospect.landing, ties)
   prove fetches(notices + requests) == fetches(requests)
+  prove reordered_count(requests) == 0
+  prove reordered_count(notices + requests) == reordered_count(notices)
   notices + requests
 }
 
@@ -462,12 +467,12 @@ spec fn Session.can_add(self, item: Item) -> Bool {
 // Whether this request is part of what has been negotiated for the drag.
 spec fn Session.has_planned(self, request: Request) -> Bool {
   @drag is some(drag)
-    and drag.plan() is some(plan)
+    and drag.prospect.plan() is some(plan)
     and request.transfer == @transfers.next_number
     and request.source == drag.payload.source
     and request.target == plan.target
     and request.effect == plan.effect
-    and request.place == drag.landing?.place()
+    and request.place == drag.prospect.landing?.place()
     and any each in plan.deliveries { each.item == request.item and each.format == request.format }
 }
 

@@ -1,7 +1,7 @@
 // What a drag keeps of an update, so that it can find its landing again without the scene.
 
 import ./landing { Landing }
-import ./negotiation { Plan }
+import ./negotiation { Agreement }
 import ./rows { RowList }
 import ./scene { Point, Scene }
 import ./target { Target }
@@ -20,10 +20,10 @@ pub fn Aim.new(scene: Scene, pointer: Point, path: [Target]) -> Aim {
   Aim { pointer, lists }
 }
 
-// Returns none unless the plan's target is a list that the drop would change.
-pub fn Aim.landing_for(self, plan: Plan) -> Landing? {
-  landing = Landing.new(try @lists.get(plan.target), @pointer, plan.at_home)
-  if plan.deliveries.is_empty() and not landing.changes_order() { none } else { landing }
+// Returns none unless the agreement's target is a list that the drop would change.
+pub fn Aim.landing_for(self, agreement: Agreement) -> Landing? {
+  landing = Landing.new(try @lists.get(agreement.target), @pointer, agreement.at_home)
+  if agreement.deliveries.is_empty() and not landing.changes_order() { none } else { landing }
 }
 
 pub spec fn Aim.is_from(self, scene: Scene, pointer: Point, path: [Target]) -> Bool {

@@ -7,7 +7,7 @@ import ./terms { Effect, Terms, covers }
 pub data Delivery { item: Text, format: Text }
 
 // Each item that the target can take is in one of the two lists, in the payload's order.
-pub data Plan {
+pub data Agreement {
   target: Text,
   effect: Effect,
   deliveries: List<Delivery>,
@@ -15,13 +15,13 @@ pub data Plan {
   at_home: List<Text>,
 }
 
-// Plans a drop on the innermost willing target of `path`, which runs from the outermost inward.
+// Finds terms with the innermost willing target of `path`, which runs from the outermost inward.
 // `wanted` is the effect that the user's keys ask for.
-pub fn negotiate(payload: Payload, path: [Target], wanted: Effect?) -> Plan? {
+pub fn negotiate(payload: Payload, path: [Target], wanted: Effect?) -> Agreement? {
   claim (result is none) == every target in path { not is_willing(target, payload.items, wanted) }
-  claim if result is some(plan) {
+  claim if result is some(agreement) {
     any depth in 0..path.size {
-      is_agreed(plan, path[depth], payload, wanted)
+      is_agreed(agreement, path[depth], payload, wanted)
         and are_unwilling_inside(path, depth, payload.items, wanted)
     }
   }
@@ -31,7 +31,7 @@ pub fn negotiate(payload: Payload, path: [Target], wanted: Effect?) -> Plan? {
 
     // It wins even with no deliveries, since someone who puts items back doesn't want them to go to
     // the target around their home.
-    return Plan {
+    return Agreement {
       target: target.id,
       effect,
       deliveries: deliveries(target, payload, effect),
@@ -151,16 +151,21 @@ spec fn are_unwilling_inside(path: [Target], depth: Size, items: [Item], wanted:
   every inner in depth + 1..path.size { not is_willing(path[inner], items, wanted) }
 }
 
-pub spec fn is_agreed(plan: Plan, target: Target, payload: Payload, wanted: Effect?) -> Bool {
-  plan.target == target.id
-    and is_chosen(target, payload.items, wanted, plan.effect)
+pub spec fn is_agreed(
+  agreement: Agreement,
+  target: Target,
+  payload: Payload,
+  wanted: Effect?,
+) -> Bool {
+  agreement.target == target.id
+    and is_chosen(target, payload.items, wanted, agreement.effect)
     and (every id: Text {
-      plan.at_home.has(id) == (plan.effect == :move and is_at_home(target, payload, id))
+      agreement.at_home.has(id) == (agreement.effect == :move and is_at_home(target, payload, id))
     })
-    and delivers(plan.deliveries, target, payload, plan.effect)
+    and delivers(agreement.deliveries, target, payload, agreement.effect)
     and if has_distinct_ids(payload.items) {
-      has_no_repeats(plan.deliveries)
-        and every each in plan.deliveries { not plan.at_home.has(each.item) }
+      has_no_repeats(agreement.deliveries)
+        and every each in agreement.deliveries { not agreement.at_home.has(each.item) }
     }
 }
 

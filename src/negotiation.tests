@@ -11,9 +11,9 @@ fn folder(id: Str, effects: [Effect]) -> Target {
 const note = Item { id: "note", offers: [terms_of("text/plain", [:copy, :move])] }
 
 fn outcome(items: [Item], path: [Target], wanted: Effect? = none) -> Text {
-  plan = negotiate(Payload { source: "disk", items }, path, wanted) else return "refused"
-  parts = plan.deliveries.map(delivery => "{delivery.item} as {delivery.format}")
-  "{plan.effect} to {plan.target}: {parts.join(", ")}"
+  agreement = negotiate(Payload { source: "disk", items }, path, wanted) else return "refused"
+  parts = agreement.deliveries.map(delivery => "{delivery.item} as {delivery.format}")
+  "{agreement.effect} to {agreement.target}: {parts.join(", ")}"
 }
 
 test "the innermost willing target wins" {

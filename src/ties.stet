@@ -15,7 +15,7 @@ pub data Ties {
 }
 
 // `path` has the targets that the drag reached, from the outermost inward.
-pub fn Ties.new(items: [Item], path: [Target], plan: Plan) -> Ties {
+pub fn Ties.new(items: [Item], path: [Target], plan: Agreement) -> Ties {
   proved require has_distinct_ids(items) and any target in path { target.id == plan.target }
   claim never panics
   claim every id: Text { result.leaving.has(id) == would_leave(id, items, plan) }
@@ -137,14 +137,14 @@ fn Transfer.add_holds_on(self, ids: Set<Text>, edit holds: Set<Hold>) {
 // The claims above are written in terms of these definitions.
 
 // Whether the plan moves an item that this target stands for.
-pub spec fn would_leave(id: Text, items: [Item], plan: Plan) -> Bool {
+pub spec fn would_leave(id: Text, items: [Item], plan: Agreement) -> Bool {
   plan.effect == :move and any item in items {
     item.own_targets.has(id) and any delivery in plan.deliveries { delivery.item == item.id }
   }
 }
 
 // Whether this is the plan's target, or one around it.
-pub spec fn would_receive(id: Text, path: [Target], plan: Plan) -> Bool {
+pub spec fn would_receive(id: Text, path: [Target], plan: Agreement) -> Bool {
   any depth in 0..path.size {
     path[depth].id == id and every outer in 0..depth { path[outer].id != plan.target }
   }

@@ -4,7 +4,7 @@ part ties
 
 import ./landing { Landing }
 import ./list_drop { ListDrop }
-import ./negotiation { Plan, has_no_repeats }
+import ./negotiation { Agreement, has_no_repeats }
 import ./notice { Answer, Notice, Outcome, Request, fetches, finishes }
 import ./payload { Item, Payload, StartError, has_distinct_ids }
 import ./rows { Place }
@@ -74,7 +74,7 @@ spec fn move_same_item(one: Request, other: Request) -> Bool {
 pub fn Transfers.begin(
   edit self,
   payload: Payload,
-  plan: Plan,
+  plan: Agreement,
   landing: Landing?,
   take ties: Ties,
 ) -> List<Notice> {
@@ -132,7 +132,7 @@ fn into_set(take requests: List<Request>) -> Set<Request> {
   set
 }
 
-pub fn requests_for(transfer: Int, source: Str, plan: Plan, place: Place?) -> List<Request> {
+pub fn requests_for(transfer: Int, source: Str, plan: Agreement, place: Place?) -> List<Request> {
   plan.deliveries.map(delivery => Request {
     transfer,
     source,
