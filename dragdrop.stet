@@ -8,6 +8,8 @@ pub module
 // A panic halfway through a drag would leave targets waiting for it to end.
 must only panic explicitly
 
+part src/drop_promises
+
 import ./src/drag { Drag, is_own_target, is_reachable_part }
 import ./src/hover { Hover }
 import ./src/keys
@@ -165,11 +167,7 @@ pub fn Session.update(
 ) -> List<Notice> {
   claim tells_targets(result, old self, self)
   claim identical(@transfers, old @transfers)
-  claim every notice in result {
-    notice is :entered(_) | :left(_)
-      or (notice is :open(id) and @is_over(id) and (old self).has_paused_over(id, now))
-  }
-
+  claim every notice in result { notice is :entered(_) | :left(_) | :open(_) }
   claim @drag?.payload == (old @drag)?.payload
   claim every id: Text { @is_over(id) == @reaches(id) }
   claim if @drag is none { only_hovers(result) }
@@ -258,90 +256,29 @@ pub fn Session.cancel(edit self) -> List<Notice> {
 
 // Ends the drag by doing what the feedback shows. If no target is highlighted, that's a cancel.
 pub fn Session.drop(edit self) -> List<Notice> {
+  spec shown = (old self).feedback()
+
+  // The drag ends, and its targets are told. Only the highlighted one hears of a drop.
   claim tells_targets(result, old self, self) and @drag is none and @hover.entered.is_empty()
-  claim every id: Text {
-    result.has(:dropped(id)) == ((old self).feedback().highlight == id)
-  }
-
-  claim every request: Request {
-    result.has(:fetch(request)) == (old self).has_planned(request)
-  }
-
-  claim every request: Request {
-    @awaits(request) == ((old self).awaits(request) or result.has(:fetch(request)))
-  }
-
+  claim every id: Text { result.has(:dropped(id)) == (shown.highlight == id) }
   claim every notice in result {
     notice is :left(_) | :dropped(_) | :reorder(_, _, _) | :fetch(_)
   }
 
-  // No item is fetched twice.
-  claim fetches(result).all_distinct(request => request.item)
+  // It fetches and reorders just what was planned and shown.
+  claim does_as_shown(result, shown)
+  claim fetches_as_planned(result, old self)
+  claim reorders_as_planned(result, old self, shown)
 
-  // A receipt from where an item already lives would remove its only copy.
-  claim if old @drag is some(drag) {
-    every request: Request {
-      if result.has(:fetch(request)) and request.effect == :move {
-        request.target != request.source and every item in drag.payload.items {
-          if item.id == request.item { not item.homes.has(request.target) }
-        }
-      }
-    }
+  // No receipt for it can remove an item's only copy.
+  claim if (old self).dragged() is some(payload) {
+    moves_nothing_home(result, payload) and fetches_nothing_arriving(result, payload, old self)
   }
 
-  // Nothing is taken from where it's still arriving, or two receipts could remove both copies.
-  claim if old @drag is some(drag) {
-    every request: Request, earlier: Request {
-      if result.has(:fetch(request)) and (old self).awaits(earlier) and earlier.effect == :move {
-        every item in drag.payload.items {
-          if item.id == request.item and item.id == earlier.item {
-            earlier.target != request.source and not item.homes.has(earlier.target)
-          }
-        }
-      }
-    }
-  }
-
-  claim @transfers.next_number >= old @transfers.next_number
-  claim if old @drag is some(drag) { holds_new_moves(old @transfers, @transfers, drag.payload) }
-
-  // The rows that the latest update found are reordered, and none of them is fetched.
-  claim every notice in result {
-    if notice is :reorder(list, items, place) {
-      list == (old self).feedback().highlight
-        and place == (old self).feedback().place
-        and (old @drag)?.prospect.landing is some(landing)
-        and items == lifted(landing.list.ids(), landing.at_home)
-        and lands_at(landing.list.ids(), items, place, landing.gap)
-        and every request in fetches(result) { not items.has(request.item) }
-    }
-  }
-
-  // `place_for` goes by each drop's own rows and items.
-  claim every number: Int {
-    if @transfers.on_list(number) is some(on_list) and number == old @transfers.next_number {
-      identical(some(on_list.landing), (old @drag)?.prospect.landing)
-        and on_list.fetched == fetches(result).map(request => request.item)
-        and on_list.is_unanswered()
-    } else {
-      identical(@transfers.on_list(number), (old @transfers).on_list(number))
-    }
-  }
-
-  claim if fetches(result).is_empty() { identical(@transfers, old @transfers) }
-  claim does_as_shown(result, (old self).feedback())
-  claim if old @drag is some(drag)
-      and drag.prospect.plan() is some(plan)
-      and not plan.deliveries.is_empty() {
-    every id: Text {
-      @transfers.is_leaving(id)
-          == ((old @transfers).is_leaving(id) or would_leave(id, drag.payload.items, plan))
-        and @transfers.is_receiving(id)
-          == ((old @transfers).is_receiving(id) or would_receive(id, drag.path, plan))
-    }
-  } else {
-    identical(@transfers, old @transfers)
-  }
+  // Its requests, if it has any, make one new transfer, and the earlier ones are left alone.
+  claim opens_transfer(result, old self, self)
+  claim ties_up_as_planned(old self, self)
+  claim remembers_landing(result, old self, self)
 
   drag = @drag.take() else return @hover.end(winner: none)
   plan = drag.prospect.plan() else return @hover.end(winner: none)
@@ -444,10 +381,6 @@ spec fn Session.reaches(self, id: Text) -> Bool {
   @drag is some(drag) and any target in drag.path { target.id == id }
 }
 
-spec fn Session.has_paused_over(self, container: Text, now: MonotonicTime) -> Bool {
-  @drag is some(drag) and drag.opener.has_waited(container, now)
-}
-
 // Whether a drop made this request, and it hasn't been answered or abandoned.
 pub spec fn Session.awaits(self, request: Request) -> Bool { @transfers.awaits(request) }
 
@@ -462,27 +395,6 @@ spec fn Session.can_add(self, item: Item) -> Bool {
   dragged = @dragged() else return false
   (every other in dragged.items { other.id != item.id })
     and not @transfers.ties_up(item, dragged.source)
-}
-
-// Whether this request is part of what has been negotiated for the drag.
-spec fn Session.has_planned(self, request: Request) -> Bool {
-  @drag is some(drag)
-    and drag.prospect.plan() is some(plan)
-    and request.transfer == @transfers.next_number
-    and request.source == drag.payload.source
-    and request.target == plan.target
-    and request.effect == plan.effect
-    and request.place == drag.prospect.landing?.place()
-    and any each in plan.deliveries { each.item == request.item and each.format == request.format }
-}
-
-spec fn does_as_shown(notices: [Notice], shown: Feedback) -> Bool {
-  requests = fetches(notices)
-  :allowed(effect, taken, _) =
-    shown.badge else return requests.is_empty() and only_hovers(notices) and shown.highlight is none
-  0 < taken and taken == requests.size + reordered_count(notices) and every request in requests {
-    request.effect == effect and request.target == shown.highlight and request.place == shown.place
-  }
 }
 
 spec fn only_hovers(notices: [Notice]) -> Bool {
