@@ -4,7 +4,7 @@ import dragdrop {
   AddError, Feedback, Item, Keys, Notice, Outcome, Payload, Request, Scene, Session, Target, Terms,
 }
 import tasks
-import ./board {
+import ./helpers/cards {
   card, cards_called, column, hover, hover_at, list, picked_up, requests_in, scene_with, square,
 }
 

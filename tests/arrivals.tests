@@ -1,7 +1,7 @@
 // Asks where to store an item that comes late, after the list has changed.
 
 import dragdrop { Item, Outcome, Payload, Request, Session }
-import ./board {
+import ./helpers/cards {
   card, cards_called, hover, hover_at, ids, list, picked_up, requests_in, scene_with,
 }
 

@@ -1,7 +1,7 @@
 import dragdrop { Feedback, Item, Keys, Options, Payload, Point, Scene, Session }
 import tasks
-import ./board { card, hover, list, picked_up, requests_in }
-import ./desktop {
+import ./helpers/cards { card, hover, list, picked_up, requests_in }
+import ./helpers/desktop {
   dragging, file, folder, from_disk, on_bin, on_label, on_photos, on_trips, on_window, outside,
   point_at, span,
 }

@@ -1,5 +1,7 @@
 import dragdrop { Item, Keys, Notice, Outcome, Payload, Request, Session }
-import ./desktop { dragging, file, from_disk, on_bin, on_label, on_photos, outside, point_at }
+import ./helpers/desktop {
+  dragging, file, from_disk, on_bin, on_label, on_photos, outside, point_at,
+}
 
 fn drop_on(edit session: Session, x: F64, items: [Item], keys: Keys = Keys {}) -> List<Request> {
   _ = session.start(from_disk(items))

@@ -2,8 +2,8 @@
 
 import dragdrop { Feedback, Item, Keys, Notice, Payload, Request, Session, Target }
 import tasks
-import ./board { hover, picked_up, requests_in }
-import ./desktop {
+import ./helpers/cards { hover, picked_up, requests_in }
+import ./helpers/desktop {
   dragging, file, folder, from_disk, on_bin, on_photos, on_trips, on_window, point_at,
 }
 

@@ -2,7 +2,7 @@
 
 import dragdrop { Feedback, Item, Keys, Outcome, Payload, Request, Target, Terms }
 import tasks
-import ./board { card, hover, list, picked_up, requests_in }
+import ./helpers/cards { card, hover, list, picked_up, requests_in }
 
 fn card_in(home: Str, id: Str) -> Item { Item { ..card(id), homes: [home] } }
 

@@ -2,7 +2,9 @@ import dragdrop {
   Delay, Distance, Feedback, Item, Keys, Notice, Options, Point, Rect, Scene, Session, Target,
 }
 import tasks
-import ./desktop { dragging, file, from_disk, on_bin, on_photos, on_trips, on_window, point_at }
+import ./helpers/desktop {
+  dragging, file, from_disk, on_bin, on_photos, on_trips, on_window, point_at,
+}
 
 fn later(edit session: Session, wait: Duration, x: F64, keys: Keys = Keys {}) -> List<Notice> {
   _ = tasks.sleep(wait)

@@ -3,7 +3,7 @@
 import dragdrop {
   Direction, Feedback, Keys, Layout, Payload, Place, Point, Rect, Request, Row, Scene, Target,
 }
-import ./board { card, column, hover_at, list, picked_up, requests_in, scene_with, square }
+import ./helpers/cards { card, column, hover_at, list, picked_up, requests_in, scene_with, square }
 
 fn shown(place: Place, line: F64) -> Feedback {
   Feedback { badge: :allowed(:move, 1, 1), highlight: "done", place, line }

@@ -3,7 +3,7 @@
 import dragdrop {
   Feedback, Item, Keys, Outcome, Payload, Place, Rect, Request, Scene, Target, Terms,
 }
-import ./board {
+import ./helpers/cards {
   card, cards_called, column, hover_at, list, picked_up, requests_in, scene_with, square,
 }
 

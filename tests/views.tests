@@ -1,7 +1,7 @@
 // An item that shows in several views, and is picked up from one while it's moving from another.
 
 import dragdrop { Item, Keys, Outcome, Payload, Request, Session, Target, Terms }
-import ./board {
+import ./helpers/cards {
   card, cards_called, hover, hover_at, ids, list, picked_up, requests_in, scene_with,
 }
 

@@ -2,8 +2,8 @@
 
 import dragdrop { Feedback, Item, Keys, Notice, Payload, Point, Scene, Session, Target }
 import tasks
-import ./board { card, list, picked_up, requests_in }
-import ./desktop { span }
+import ./helpers/cards { card, list, picked_up, requests_in }
+import ./helpers/desktop { span }
 
 // Puts the pointer over the last of these targets, which are side by side.
 fn hover_last(edit session: Session, targets: [Target]) -> List<Notice> {

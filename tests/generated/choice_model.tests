@@ -2,7 +2,7 @@
 
 import dragdrop { Effect, Item, Keys, Point, Rect, Scene, Session, Target, Terms }
 import sim
-import ./board { picked_up }
+import ../helpers/cards { picked_up }
 
 // A pane covers whole cells of a grid. Its columns are consecutive, and so are its rows.
 data Pane { target: Target, columns: List<Int>, rows: List<Int>, lineage: List<Int> }

@@ -2,7 +2,7 @@
 // knows none of the package's rules, and only checks that nothing is lost.
 
 import dragdrop { Item, Keys, Notice, Payload, Point, Rect, Request, Scene, Session, Target }
-import ./desktop { file, folder }
+import ../helpers/desktop { file, folder }
 
 // A copy gets a new id, and keeps its original's `contents`.
 data Folder { id: Text, parent: Text?, contents: Int }

@@ -2,7 +2,7 @@
 // its order with a model that keeps all that has happened.
 
 import dragdrop { AddError, Effect, Item, Keys, Notice, Outcome, Payload, Request, Session }
-import ./desktop { file, on_bin, on_label, on_trips, outside, point_at }
+import ../helpers/desktop { file, on_bin, on_label, on_trips, outside, point_at }
 
 // The last is a target too.
 type Source = disk | camera | trips

@@ -2,7 +2,7 @@
 
 import dragdrop { Effect, Feedback, Item, Keys, Notice, Outcome, Place, Session, Terms }
 import sim
-import ./board { cards_called, hover_at, ids, picked_up, put_at, requests_in, scene_with }
+import ../helpers/cards { cards_called, hover_at, ids, picked_up, put_at, requests_in, scene_with }
 
 // Some of these words, in any order.
 fn some_of(words: Str, at_least: Int) -> List<Text> {
