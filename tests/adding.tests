@@ -4,9 +4,8 @@ import dragdrop {
   AddError, Feedback, Item, Keys, Notice, Outcome, Payload, Request, Scene, Session, Target, Terms,
 }
 import tasks
-import ./helpers/cards {
-  card, cards_called, column, hover, hover_at, list, picked_up, requests_in, scene_with, square,
-}
+import ./helpers/cards { card, cards_called, column, list, scene_with, square }
+import ./helpers/gestures { hover, hover_at, picked_up, requests_in }
 
 const photo = Item { id: "photo", offers: [Terms { format: "image/png", effects: [:move, :copy] }] }
 

@@ -1,20 +1,14 @@
 // Asks where to store an item that comes late, after the list has changed.
 
 import dragdrop { Item, Outcome, Payload, Request, Session }
-import ./helpers/cards {
-  card, cards_called, hover, hover_at, ids, list, picked_up, requests_in, scene_with,
-}
+import ./helpers/cards { card, card_in, cards_called, ids, in_list, list, scene_with }
+import ./helpers/gestures { Spot, drag, hover_at, over, picked_up, requests_in, settle }
 
-// Lets go of the items just before the second row of "done".
-fn dropped(items: [Item], rows: Str = "a b c") -> (Session, List<Request>) {
-  var session = picked_up("todo", items)
-  hover_at(edit session, scene_with("done", rows), 20.0)
-  requests = requests_in(session.drop())
-  (session, requests)
-}
+fn before_b() -> Spot { in_list("done", "a b c", 20.0) }
 
 test "an item goes before the next one of its drop that has arrived" {
-  (session, requests) = dropped(cards_called("x y z"))
+  var session = Session.new()
+  requests = drag(edit session, "todo", cards_called("x y z"), before_b())
   expect session.place_for(requests[2], ids("a b c")) == :before("b")
   expect session.place_for(requests[0], ids("a z b c")) == :before("z")
   expect session.place_for(requests[1], ids("a x z b c")) == :before("z")
@@ -22,37 +16,40 @@ test "an item goes before the next one of its drop that has arrived" {
 }
 
 test "or else directly after the nearest earlier one" {
-  (session, requests) = dropped(cards_called("x y z"))
+  var session = Session.new()
+  requests = drag(edit session, "todo", cards_called("x y z"), before_b())
   expect session.place_for(requests[1], ids("b x a c")) == :before("a")
   expect session.place_for(requests[2], ids("a x b c y")) == :end
 }
 
 test "or else before the first row from its place on that's still there" {
-  (session, requests) = dropped(cards_called("x y z"))
+  var session = Session.new()
+  requests = drag(edit session, "todo", cards_called("x y z"), before_b())
   expect session.place_for(requests[0], ids("a n c")) == :before("c")
   expect session.place_for(requests[0], ids("c b a")) == :before("b")
   expect session.place_for(requests[0], ids(each("a n", ""))) == :end
 }
 
 test "a row that the drop reordered no longer follows the place" {
-  (session, requests) = dropped([Item { ..card("c"), homes: ["done"] }, card("x")], "a b c d")
+  var session = Session.new()
+  requests =
+    drag(edit session, "todo", [card_in("done", "c"), card("x")], in_list("done", "a b c d", 20.0))
   expect session.place_for(requests[0], ids("a c d")) == :before("d")
 }
 
 test "an item hasn't arrived if it was a row at the drop, or wasn't fetched" {
-  (session, requests) = dropped(cards_called("x c") + [Item { id: "n", offers: [] }])
+  var session = Session.new()
+  requests =
+    drag(edit session, "todo", cards_called("x c") + [Item { id: "n", offers: [] }], before_b())
   expect session.place_for(requests[0], ids("n a b c")) == :before("b")
 }
 
 test "an item that was declined hasn't arrived, even if another drop has brought it" {
-  var session = picked_up("inbox", cards_called("x y"))
-  hover_at(edit session, scene_with("done", "a b c"), 90.0)
-  first = requests_in(session.drop())
+  var session = Session.new()
+  first = drag(edit session, "inbox", cards_called("x y"), in_list("done", "a b c", 90.0))
   _ = session.decline(first[1])
 
-  _ = session.start(Payload { source: "inbox", items: [card("y")] })
-  hover_at(edit session, scene_with("done", "a b c"), 1.0)
-  second = requests_in(session.drop())
+  second = drag(edit session, "inbox", [card("y")], in_list("done", "a b c", 1.0))
   expect session.place_for(second[0], ids("a b c")) == :before("a")
   _ = session.confirm(second[0])
 
@@ -64,7 +61,8 @@ test "an item that was declined hasn't arrived, even if another drop has brought
 }
 
 test "without the rows, an item goes before the next one that was confirmed, or else at the line" {
-  var (session, requests) = dropped(cards_called("w c x y z"))
+  var session = Session.new()
+  requests = drag(edit session, "todo", cards_called("w c x y z"), before_b())
   _ = session.confirm(requests[1])  // This was already a row, so it doesn't count.
   _ = session.decline(requests[2])
   expect session.place_if_unchanged(requests[0]) == :before("b")
@@ -75,36 +73,30 @@ test "without the rows, an item goes before the next one that was confirmed, or 
 }
 
 test "a request that's no longer waiting gets no answer" {
-  var (session, requests) = dropped(cards_called("x y z"))
+  var session = Session.new()
+  requests = drag(edit session, "todo", cards_called("x y z"), before_b())
   expect session.place_for(Request { ..requests[1], place: :end }, ids("a b c")) is none
 
-  _ = match each(0..3) {
-    0 => session.confirm(requests[1])
-    1 => session.decline(requests[1])
-    else => session.abandon(requests[1].transfer)
-  }
-
+  settle(edit session, requests[1])
   expect session.place_for(requests[1], ids("a x y z b c")) is none
   expect session.place_if_unchanged(requests[1]) is none
 }
 
 test "a request with no place gets no answer" {
-  var session = picked_up("todo", [card("x")])
-  _ = hover(edit session, [list("done")])
-  requests = requests_in(session.drop())
+  var session = Session.new()
+  requests = drag(edit session, "todo", [card("x")], over([list("done")]))
   expect session.place_for(requests[0], ids("a b c")) is none
   expect session.place_if_unchanged(requests[0]) is none
 }
 
 test "if the rows repeat an id, the first one counts" {
-  var session = picked_up("inbox", cards_called("x y"))
-  hover_at(edit session, scene_with("done", "a b c"), 20.0)
-  requests = requests_in(session.drop())
+  var session = Session.new()
+  requests = drag(edit session, "inbox", cards_called("x y"), in_list("done", "a b c", 20.0))
   expect session.place_for(requests[1], ids("x a b x c")) == :before("a")
 }
 
 test "a drop that also reorders is placed by its receipts, and reports all three when abandoned" {
-  var session = picked_up("search", [card("x"), Item { ..card("b"), homes: ["docs"] }, card("y")])
+  var session = picked_up("search", [card("x"), card_in("docs", "b"), card("y")])
   hover_at(edit session, scene_with("docs", "a b c"), 20.0)
   notices = session.drop()
   requests = requests_in(notices)

@@ -1,10 +1,11 @@
 import dragdrop { Feedback, Item, Keys, Options, Payload, Point, Scene, Session }
 import tasks
-import ./helpers/cards { card, hover, list, picked_up, requests_in }
+import ./helpers/cards { card, list }
 import ./helpers/desktop {
   dragging, file, folder, from_disk, on_bin, on_label, on_photos, on_trips, on_window, outside,
   point_at, span,
 }
+import ./helpers/gestures { hover, picked_up, requests_in }
 
 test "between drags, nothing is shown and nobody is told anything" {
   var session = Session.new()

@@ -1,13 +1,8 @@
 import dragdrop { Item, Keys, Notice, Outcome, Payload, Request, Session }
 import ./helpers/desktop {
-  dragging, file, from_disk, on_bin, on_label, on_photos, outside, point_at,
+  desktop_at, dragging, file, from_disk, on_bin, on_label, on_photos, outside, point_at,
 }
-
-fn drop_on(edit session: Session, x: F64, items: [Item], keys: Keys = Keys {}) -> List<Request> {
-  _ = session.start(from_disk(items))
-  _ = point_at(edit session, x, keys)
-  session.drop().filter_map(notice => if notice is :fetch(request) { request } else { none })
-}
+import ./helpers/gestures { drag }
 
 fn finished(received: [Text], left_behind: [Text], transfer: Int = 1) -> Notice {
   :finished(Outcome { transfer, source: "disk", received, left_behind })
@@ -33,13 +28,13 @@ test "a drop that nobody wants is a cancel" {
   var session = dragging([file("a", [])])
   _ = point_at(edit session, on_photos)
   expect session.drop() == [:left("photos"), :left("window")]
-  expect drop_on(edit session, outside, [file("a")]) == []
+  expect drag(edit session, "disk", [file("a")], desktop_at(outside)) == []
 }
 
 test "only the moved items that were received are removed" {
   var session = Session.new()
-  requests =
-    drop_on(edit session, on_bin, [file("a"), file("locked", [:copy]), file("b"), file("c")])
+  items = [file("a"), file("locked", [:copy]), file("b"), file("c")]
+  requests = drag(edit session, "disk", items, desktop_at(on_bin))
   expect requests.map(request => request.item) == ["a", "b", "c"]
   expect session.confirm(requests[2]) == [:remove("disk", "c")]
   expect session.decline(requests[1]) == []
@@ -49,27 +44,27 @@ test "only the moved items that were received are removed" {
 
 test "a copy or a link removes nothing" {
   var session = Session.new()
-  requests =
-    drop_on(edit session, on_photos, [file("a")], Keys { control: true, shift: each(false, true) })
+  keys = Keys { control: true, shift: each(false, true) }
+  requests = drag(edit session, "disk", [file("a")], desktop_at(on_photos), keys)
   expect session.confirm(requests[0]) == [finished(["a"], [])]
 }
 
 test "only the first answer to a request counts" {
   var session = Session.new()
-  requests = drop_on(edit session, on_photos, [file("a"), file("b")])
+  requests = drag(edit session, "disk", [file("a"), file("b")], desktop_at(on_photos))
   _ = if each(false, true) { session.confirm(requests[0]) } else { session.decline(requests[0]) }
   expect session.confirm(requests[0]) == [] and session.decline(requests[0]) == []
 }
 
 test "a request that was altered can't remove anything" {
   var session = Session.new()
-  requests = drop_on(edit session, on_photos, [file("a", [:copy])])
+  requests = drag(edit session, "disk", [file("a", [:copy])], desktop_at(on_photos))
   expect session.confirm(Request { ..requests[0], effect: :move }) == []
 }
 
 test "abandoning a transfer keeps what hadn't arrived" {
   var session = Session.new()
-  requests = drop_on(edit session, on_photos, [file("a"), file("b")])
+  requests = drag(edit session, "disk", [file("a"), file("b")], desktop_at(on_photos))
   _ = session.confirm(requests[0])
   expect session.abandon(requests[0].transfer) == [finished(["a"], ["b"])]
   expect session.confirm(requests[1]) == [] and session.abandon(requests[0].transfer) == []
@@ -77,17 +72,17 @@ test "abandoning a transfer keeps what hadn't arrived" {
 
 test "a late receipt isn't mistaken for one from a second try" {
   var session = Session.new()
-  first = drop_on(edit session, on_photos, [file("a")])
+  first = drag(edit session, "disk", [file("a")], desktop_at(on_photos))
   _ = session.abandon(first[0].transfer)
-  second = drop_on(edit session, on_photos, [file("a")])
+  second = drag(edit session, "disk", [file("a")], desktop_at(on_photos))
   expect session.confirm(first[0]) == []
   expect session.confirm(second[0]) == [:remove("disk", "a"), finished(["a"], [], transfer: 2)]
 }
 
 test "a transfer goes on through later drags" {
   var session = Session.new()
-  slow = drop_on(edit session, on_photos, [file("a")])
-  quick = drop_on(edit session, on_bin, [file("b")])
+  slow = drag(edit session, "disk", [file("a")], desktop_at(on_photos))
+  quick = drag(edit session, "disk", [file("b")], desktop_at(on_bin))
   _ = session.start(from_disk([file("c")]))
   expect session.confirm(quick[0]) == [:remove("disk", "b"), finished(["b"], [], transfer: 2)]
   _ = session.cancel()
@@ -96,7 +91,7 @@ test "a transfer goes on through later drags" {
 
 test "an item can't be picked up again until its move is settled" {
   var session = Session.new()
-  requests = drop_on(edit session, on_photos, [file("a"), file("b")])
+  requests = drag(edit session, "disk", [file("a"), file("b")], desktop_at(on_photos))
   expect session.start(from_disk([file("c"), file("a")])) fails :still_moving("a")
   _ = session.decline(requests[0])
   expect session.start(from_disk([file("c"), file("a")])) == []
@@ -104,7 +99,7 @@ test "an item can't be picked up again until its move is settled" {
 
 test "a pending copy doesn't hold an item, and nor does another source's move" {
   var session = Session.new()
-  _ = drop_on(edit session, on_photos, [file("a", [:copy])])
-  expect drop_on(edit session, on_photos, [file("a")]).size == 1
+  _ = drag(edit session, "disk", [file("a", [:copy])], desktop_at(on_photos))
+  expect drag(edit session, "disk", [file("a")], desktop_at(on_photos)).size == 1
   expect session.start(Payload { source: "camera", items: [file("a")] }) == []
 }

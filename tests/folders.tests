@@ -2,56 +2,37 @@
 
 import dragdrop { Feedback, Item, Keys, Notice, Payload, Request, Session, Target }
 import tasks
-import ./helpers/cards { hover, picked_up, requests_in }
 import ./helpers/desktop {
-  dragging, file, folder, from_disk, on_bin, on_photos, on_trips, on_window, point_at,
+  desktop_at, dragging, file, folder, from_disk, on_bin, on_photos, on_trips, on_window, point_at,
 }
+import ./helpers/gestures { drag, hover, requests_in, settle }
 
 fn item_for(target: Str) -> Item { Item { ..file(target), own_targets: [target] } }
 
-// A drag that can't start asks for nothing.
-fn try_drop(edit session: Session, item: Item, x: F64, keys: Keys = Keys {}) -> List<Request> {
-  _ = session.start(from_disk([item])) catch _ { return [] }
-  _ = point_at(edit session, x, keys)
-  session.drop().filter_map(notice => if notice is :fetch(request) { request } else { none })
-}
-
-fn confirm_all(edit session: Session, requests: [Request]) -> List<Notice> {
-  requests.flat_map(request => session.confirm(request))
-}
-
 test "two folders that are dragged into each other aren't both removed" {
   var session = Session.new()
-  first = try_drop(edit session, item_for("photos"), on_bin)
-  second = try_drop(edit session, item_for("bin"), on_photos)
-  expect confirm_all(edit session, first + second).filter(notice => notice is :remove(_, _))
-    == [:remove("disk", "photos")]
+  requests = drag(edit session, "disk", [item_for("photos")], desktop_at(on_bin))
+  expect session.start(from_disk([item_for("bin")])) fails :still_receiving("bin")
+  expect requests.flat_map(request => session.confirm(request))
+    is [:remove("disk", "photos"), :finished(_)]
 }
 
 test "a file dropped over a folder that's being moved goes to the target around that folder" {
   var session = Session.new()
-  _ = try_drop(edit session, item_for("photos"), on_bin)
-  requests = try_drop(edit session, file("a"), each(on_photos, on_trips))
+  _ = drag(edit session, "disk", [item_for("photos")], desktop_at(on_bin))
+  requests = drag(edit session, "disk", [file("a")], desktop_at(each(on_photos, on_trips)))
   expect requests.map(request => request.target) == ["window"]
 }
 
 test "a folder isn't moved while a file is on its way into it" {
   var session = Session.new()
-  _ = try_drop(edit session, file("a"), each(on_photos, on_trips))
-  expect try_drop(edit session, item_for("photos"), on_bin) == []
-}
-
-fn settle(edit session: Session, request: Request) {
-  _ = match each(0..3) {
-    0 => session.confirm(request)
-    1 => session.decline(request)
-    else => session.abandon(request.transfer)
-  }
+  _ = drag(edit session, "disk", [file("a")], desktop_at(each(on_photos, on_trips)))
+  expect session.start(from_disk([item_for("photos")])) fails :still_receiving("photos")
 }
 
 test "a folder takes drops again once its move has finished, even in the same drag" {
   var session = Session.new()
-  requests = try_drop(edit session, item_for("photos"), on_bin)
+  requests = drag(edit session, "disk", [item_for("photos")], desktop_at(on_bin))
   _ = session.start(from_disk([file("a")]))
   expect point_at(edit session, on_photos) == [:entered("window")]
   expect session.wake_at() is none
@@ -63,7 +44,8 @@ test "a folder takes drops again once its move has finished, even in the same dr
 
 test "a folder can be picked up once what was on its way there has been settled" {
   var session = Session.new()
-  requests = try_drop(edit session, file("a"), on_trips, Keys { control: each(false, true) })
+  keys = Keys { control: each(false, true) }
+  requests = drag(edit session, "disk", [file("a")], desktop_at(on_trips), keys)
   payload = from_disk([file("b"), Item { ..file("album"), own_targets: ["pane", "photos"] }])
   expect session.start(payload) fails :still_receiving("album")
 
@@ -75,19 +57,20 @@ test "a folder that's only copied, or that a move leaves behind, still takes dro
   var session = dragging([file("b"), Item { ..file("album", [:copy]), own_targets: ["photos"] }])
   _ = point_at(edit session, on_window, each(Keys { shift: true }, Keys { control: true }))
   _ = session.drop()
-  expect try_drop(edit session, file("a"), on_photos).map(request => request.target) == ["photos"]
+  requests = drag(edit session, "disk", [file("a")], desktop_at(on_photos))
+  expect requests.map(request => request.target) == ["photos"]
 }
 
 test "a folder that refused a drop, and let it pass outward, can be picked up" {
   var session = Session.new()
-  requests = try_drop(edit session, file("a", [:copy]), on_bin)
+  requests = drag(edit session, "disk", [file("a", [:copy])], desktop_at(on_bin))
   expect requests.map(request => request.target) == ["window"]
   expect session.start(from_disk([item_for("bin")])) == []
 }
 
 test "a folder can't be added to a drag while a file is on its way into it" {
   var session = Session.new()
-  requests = try_drop(edit session, file("a"), each(on_photos, on_trips))
+  requests = drag(edit session, "disk", [file("a")], desktop_at(each(on_photos, on_trips)))
   _ = session.start(from_disk([file("b")]))
   expect session.add_item(item_for("photos")) fails :still_receiving("photos")
   expect point_at(edit session, on_photos) == [:entered("window"), :entered("photos")]
@@ -169,9 +152,8 @@ test "a folder whose move has finished is reached by the next update, and not by
 }
 
 test "a pick-up is refused for a moving item before a receiving one, whatever their order" {
-  var session = picked_up("inbox", [file("x"), file("y")])
-  _ = point_at(edit session, on_photos)
-  requests = requests_in(session.drop())
+  var session = Session.new()
+  requests = drag(edit session, "inbox", [file("x"), file("y")], desktop_at(on_photos))
   payload = Payload { source: "inbox", items: [item_for("photos"), file("y")] }
   expect session.start(payload) fails :still_moving("y")
 

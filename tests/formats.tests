@@ -1,7 +1,7 @@
 // Drops whose source and target spell a format differently.
 
 import dragdrop { Item, Request, Session, Target, Terms }
-import ./helpers/cards { hover, picked_up, requests_in }
+import ./helpers/gestures { hover, picked_up, requests_in }
 
 fn over_notes(accepted: Str, offered: Str) -> Session {
   item = Item { id: "a", offers: [Terms { format: offered, effects: [:copy] }] }

@@ -1,10 +1,9 @@
 // Drags to and from the targets where an item already lives.
 
-import dragdrop { Feedback, Item, Keys, Outcome, Payload, Request, Target, Terms }
+import dragdrop { Feedback, Item, Keys, Outcome, Payload, Request, Session, Target, Terms }
 import tasks
-import ./helpers/cards { card, hover, list, picked_up, requests_in }
-
-fn card_in(home: Str, id: Str) -> Item { Item { ..card(id), homes: [home] } }
+import ./helpers/cards { card, card_in, list }
+import ./helpers/gestures { drag, hover, over, picked_up, requests_in }
 
 test "letting a card go over its own list is a cancel" {
   var session = picked_up("todo", [card("milk")])
@@ -84,9 +83,8 @@ test "a home opens after a pause" {
 }
 
 test "a card can't be picked up from its new place until it has been confirmed there" {
-  var session = picked_up("todo", [card("milk")])
-  _ = hover(edit session, [list("done")])
-  requests = requests_in(session.drop())
+  var session = Session.new()
+  requests = drag(edit session, "todo", [card("milk")], over([list("done")]))
 
   from_done = Payload { source: "done", items: [card("milk")] }
   expect session.start(from_done) fails :still_moving("milk")

@@ -3,7 +3,8 @@
 import dragdrop {
   Direction, Feedback, Keys, Layout, Payload, Place, Point, Rect, Request, Row, Scene, Target,
 }
-import ./helpers/cards { card, column, hover_at, list, picked_up, requests_in, scene_with, square }
+import ./helpers/cards { card, column, list, scene_with, square }
+import ./helpers/gestures { hover_at, picked_up, requests_in }
 
 fn shown(place: Place, line: F64) -> Feedback {
   Feedback { badge: :allowed(:move, 1, 1), highlight: "done", place, line }

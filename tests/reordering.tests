@@ -3,9 +3,8 @@
 import dragdrop {
   Feedback, Item, Keys, Outcome, Payload, Place, Rect, Request, Scene, Target, Terms,
 }
-import ./helpers/cards {
-  card, cards_called, column, hover_at, list, picked_up, requests_in, scene_with, square,
-}
+import ./helpers/cards { card, cards_called, column, list, scene_with, square }
+import ./helpers/gestures { hover_at, picked_up, requests_in }
 
 fn moving(taken: Size, offered: Size, highlight: Str, place: Place, line: F64) -> Feedback {
   Feedback { badge: :allowed(:move, taken, offered), highlight, place, line }

@@ -1,21 +1,14 @@
 // An item that shows in several views, and is picked up from one while it's moving from another.
 
 import dragdrop { Item, Keys, Outcome, Payload, Request, Session, Target, Terms }
-import ./helpers/cards {
-  card, cards_called, hover, hover_at, ids, list, picked_up, requests_in, scene_with,
-}
+import ./helpers/cards { card, card_in, cards_called, list, scene_with }
+import ./helpers/gestures { Spot, drag, hover, hover_at, over, picked_up, settle }
 
-fn card_in(homes: Str, id: Str) -> Item { Item { ..card(id), homes: ids(homes) } }
-
-fn sent_to_mail(source: Str, items: [Item], keys: Keys = Keys {}) -> (Session, List<Request>) {
-  var session = picked_up(source, items)
-  _ = hover(edit session, [list("mail")], keys)
-  requests = requests_in(session.drop())
-  (session, requests)
-}
+fn over_mail() -> Spot { over([list("mail")]) }
 
 test "a moving item can't be picked up from a view that shares one of its homes" {
-  var (session, requests) = sent_to_mail("search", [card_in("docs", "a")])
+  var session = Session.new()
+  requests = drag(edit session, "search", [card_in("docs", "a")], over_mail())
   for (source, homes) in [("recent", "docs"), ("docs", ""), ("recent", "search")] {
     expect session.start(Payload { source, items: [card_in(homes, "a")] }) fails :still_moving("a")
   }
@@ -28,7 +21,8 @@ test "a moving item can't be picked up from a view that shares one of its homes"
 }
 
 test "nor can it be added from one, until its own request is answered" {
-  var (session, requests) = sent_to_mail("docs", cards_called("a b"))
+  var session = Session.new()
+  requests = drag(edit session, "docs", cards_called("a b"), over_mail())
   _ = session.start(Payload { source: "search", items: [card("c")] })
   _ = hover(edit session, [list("mail")])
   expect session.add_item(card_in("docs", "a")) fails :still_moving("a")
@@ -41,26 +35,25 @@ test "nor can it be added from one, until its own request is answered" {
 }
 
 test "an item is free in every view once its move is confirmed, declined or abandoned" {
-  var (session, requests) = sent_to_mail("search", [card_in("docs", "a"), card_in("docs", "b")])
+  var session = Session.new()
+  requests = drag(edit session, "search", [card_in("docs", "a"), card_in("docs", "b")], over_mail())
   again = Payload { source: "recent", items: [card_in("docs", "a")] }
   expect session.start(again) fails :still_moving("a")
 
-  _ = match each(0..3) {
-    0 => session.confirm(requests[0])
-    1 => session.decline(requests[0])
-    else => session.abandon(requests[0].transfer)
-  }
-
+  settle(edit session, requests[0])
   expect session.start(again) == []
 }
 
 test "an item isn't held by the homes of the others in its drop" {
-  var (session, _) = sent_to_mail("search", [card_in("docs", "a"), card_in("music", "b")])
+  var session = Session.new()
+  _ = drag(edit session, "search", [card_in("docs", "a"), card_in("music", "b")], over_mail())
   expect session.start(Payload { source: "music", items: [card("a")] }) == []
 }
 
 test "a copy holds an item in no view" {
-  var (session, requests) = sent_to_mail("search", [card_in("docs", "a")], Keys { control: true })
+  var session = Session.new()
+  keys = Keys { control: true }
+  requests = drag(edit session, "search", [card_in("docs", "a")], over_mail(), keys)
   expect requests.map(request => request.effect) == [:copy]
   expect session.start(Payload { source: "recent", items: [card_in("docs", "a")] }) == []
 }
@@ -76,14 +69,11 @@ test "an item that's being linked can be moved from another view, and only the m
   terms: List<Terms> = [Terms { format: "card", effects: [:move, :copy, :link] }]
   item = Item { id: "a", offers: terms, homes: ["docs"] }
   mail = Target { id: "mail", accepts: terms }
-  var session = picked_up("search", [item])
-  _ = hover(edit session, [mail], Keys { alt: true })
-  links = requests_in(session.drop())
+  var session = Session.new()
+  links = drag(edit session, "search", [item], over([mail]), Keys { alt: true })
   expect links is [Request { transfer: 1, effect: :link, .. }]
 
-  _ = session.start(Payload { source: "recent", items: [item] })
-  _ = hover(edit session, [mail])
-  moves = requests_in(session.drop())
+  moves = drag(edit session, "recent", [item], over([mail]))
   expect moves is [Request { transfer: 2, effect: :move, .. }]
 
   moved = Outcome { transfer: 2, source: "recent", received: ["a"], left_behind: [] }

@@ -2,14 +2,15 @@
 
 import dragdrop { Feedback, Item, Keys, Notice, Payload, Point, Scene, Session, Target }
 import tasks
-import ./helpers/cards { card, list, picked_up, requests_in }
+import ./helpers/cards { card, list }
 import ./helpers/desktop { span }
+import ./helpers/gestures { Spot, move_to, picked_up, requests_in }
 
 // Puts the pointer over the last of these targets, which are side by side.
 fn hover_last(edit session: Session, targets: [Target]) -> List<Notice> {
   var scene = Scene.new()
   for at, target in targets { scene.add(target, span(F64(at), F64(at + 1))) }
-  session.update(scene, Point { x: F64(targets.size - 1), y: 0.0 }, Keys {}, Clock.monotonic())
+  move_to(edit session, Spot { scene, pointer: Point { x: F64(targets.size - 1), y: 0.0 } })
 }
 
 fn photos() -> Item { Item { ..card("photos"), own_targets: ["photos", "trips"] } }

@@ -2,7 +2,8 @@
 // notices say. It knows none of the package's rules, and only checks that every card is kept.
 
 import dragdrop { Item, Notice, Payload, Request, Session }
-import ../helpers/cards { card, hover, hover_at, list, put_at, scene_with }
+import ../helpers/cards { card, list, put_at, scene_with }
+import ../helpers/gestures { drag, hover, hover_at }
 
 type Card = milk | eggs
 type Column = todo | done | later

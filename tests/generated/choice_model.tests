@@ -2,7 +2,7 @@
 
 import dragdrop { Effect, Item, Keys, Point, Rect, Scene, Session, Target, Terms }
 import sim
-import ../helpers/cards { picked_up }
+import ../helpers/gestures { picked_up, requests_in }
 
 // A pane covers whole cells of a grid. Its columns are consecutive, and so are its rows.
 data Pane { target: Target, columns: List<Int>, rows: List<Int>, lineage: List<Int> }
@@ -176,8 +176,7 @@ test "a drag enters, shows and fetches what the model does" (
 
 fn expect_drop(take session: Session, expected: [Text], offered: Size) {
   shown = session.feedback()
-  requests =
-    session.drop().filter_map(notice => if notice is :fetch(request) { request } else { none })
+  requests = requests_in(session.drop())
   expect requests.map(r => "{r.effect} {r.item} to {r.target} as {r.format}") == expected
   expect shown.highlight == requests.first()?.target
   expect shown.badge == match requests.first() {

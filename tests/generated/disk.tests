@@ -3,6 +3,7 @@
 
 import dragdrop { Item, Keys, Notice, Payload, Point, Rect, Request, Scene, Session, Target }
 import ../helpers/desktop { file, folder }
+import ../helpers/gestures { drag }
 
 // A copy gets a new id, and keeps its original's `contents`.
 data Folder { id: Text, parent: Text?, contents: Int }

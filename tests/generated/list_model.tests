@@ -2,7 +2,8 @@
 
 import dragdrop { Effect, Feedback, Item, Keys, Notice, Outcome, Place, Session, Terms }
 import sim
-import ../helpers/cards { cards_called, hover_at, ids, picked_up, put_at, requests_in, scene_with }
+import ../helpers/cards { cards_called, ids, put_at, scene_with }
+import ../helpers/gestures { hover_at, picked_up, requests_in }
 
 // Some of these words, in any order.
 fn some_of(words: Str, at_least: Int) -> List<Text> {

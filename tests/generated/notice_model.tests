@@ -3,6 +3,7 @@
 
 import dragdrop { AddError, Effect, Item, Keys, Notice, Outcome, Payload, Request, Session }
 import ../helpers/desktop { file, on_bin, on_label, on_trips, outside, point_at }
+import ../helpers/gestures { drag }
 
 // The last is a target too.
 type Source = disk | camera | trips

@@ -4,29 +4,15 @@ import dragdrop {
   Item, Keys, Layout, Notice, Payload, Place, Point, Rect, Request, Row, Scene, Session, Target,
   Terms,
 }
-import ./desktop { span }
+import ./gestures { Spot, at_height }
 
 const cards: List<Terms> = [Terms { format: "card", effects: [:move, :copy] }]
 
 pub fn card(id: Str) -> Item { Item { id, offers: cards } }
 
+pub fn card_in(homes: Str, id: Str) -> Item { Item { ..card(id), homes: ids(homes) } }
+
 pub fn list(id: Str) -> Target { Target { id, accepts: cards } }
-
-pub fn picked_up(source: Str, items: [Item]) -> Session {
-  var session = Session.new()
-  _ = session.start(Payload { source, items })
-  session
-}
-
-// Puts the pointer over these targets, each of which is inside the one before.
-pub fn hover(edit session: Session, path: [Target], keys: Keys = Keys {}) -> List<Notice> {
-  var scene = Scene.new()
-  for depth, target in path {
-    scene.add(target, span(0.0, 1.0), inside: path.get(depth - 1)?.id)
-  }
-
-  session.update(scene, Point { x: 0.0, y: 0.0 }, keys, Clock.monotonic())
-}
 
 pub const square = Rect { x: 0.0, y: 0.0, width: 400.0, height: 400.0 }
 
@@ -50,9 +36,7 @@ pub fn scene_with(id: Str, rows: Str) -> Scene {
   scene
 }
 
-pub fn hover_at(edit session: Session, scene: Scene, y: F64, keys: Keys = Keys {}) {
-  _ = session.update(scene, Point { x: 1.0, y }, keys, Clock.monotonic())
-}
+pub fn in_list(id: Str, rows: Str, y: F64) -> Spot { at_height(scene_with(id, rows), y) }
 
 // Puts these items together at a place, and takes out any rows that they already had.
 pub fn put_at(rows: [Text], items: [Text], place: Place) -> List<Text> {
@@ -62,8 +46,4 @@ pub fn put_at(rows: [Text], items: [Text], place: Place) -> List<Text> {
   }
 
   rows[..at].filter(id => not items.has(id)) + items + rows[at..].filter(id => not items.has(id))
-}
-
-pub fn requests_in(notices: [Notice]) -> List<Request> {
-  notices.filter_map(notice => if notice is :fetch(request) { request } else { none })
 }

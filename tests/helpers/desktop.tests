@@ -1,6 +1,7 @@
 // A small desktop for the tests to drag over. Only x matters.
 
 import dragdrop { Effect, Item, Keys, Notice, Payload, Point, Rect, Scene, Session, Target, Terms }
+import ./gestures { Spot, move_to, picked_up }
 
 pub const on_window = 5.0
 pub const on_photos = 15.0
@@ -31,12 +32,10 @@ pub fn file(id: Str, effects: [Effect] = [:move, :copy, :link]) -> Item {
 
 pub fn from_disk(items: [Item]) -> Payload { Payload { source: "disk", items } }
 
-pub fn dragging(items: [Item]) -> Session {
-  var session = Session.new()
-  _ = session.start(from_disk(items))
-  session
-}
+pub fn dragging(items: [Item]) -> Session { picked_up("disk", items) }
+
+pub fn desktop_at(x: F64) -> Spot { Spot { scene: desktop(), pointer: Point { x, y: 5.0 } } }
 
 pub fn point_at(edit session: Session, x: F64, keys: Keys = Keys {}) -> List<Notice> {
-  session.update(desktop(), Point { x, y: 5.0 }, keys, Clock.monotonic())
+  move_to(edit session, desktop_at(x), keys)
 }
