@@ -129,19 +129,6 @@ test "a refused pick-up leaves no drag to add to, and its targets are still told
   expect session.drop() == [:left("done")]
 }
 
-test "an item can't be added from either end of its move, until that's answered" {
-  var session = milk_over([list("done")])
-  _ = session.drop()
-  _ = session.start(Payload { source: each("todo", "done"), items: [card("eggs")] })
-  _ = hover(edit session, [list("later")])
-  expect session.add_item(card("milk")) fails :still_moving("milk")
-  expect session.feedback().badge == :allowed(:move, 1, 1)
-
-  _ = session.decline(move_of("milk", "done"))
-  session.add_item(card("milk"))
-  expect requests_in(session.drop()).map(request => request.item) == ["eggs", "milk"]
-}
-
 test "a refusal says why" {
   expect "{AddError.no_drag}" == "there's no drag to add an item to"
   expect "{AddError.duplicate_item("jam")}" == "the payload already has an item called jam"

@@ -15,14 +15,14 @@ test "an item goes before the next one of its drop that has arrived" {
   expect session.place_for(requests[0], ids("z a y b c")) == :before("y")
 }
 
-test "or else directly after the nearest earlier one" {
+test "if no later item has arrived, an item goes directly after the nearest earlier one" {
   var session = Session.new()
   requests = drag(edit session, "todo", cards_called("x y z"), before_b())
   expect session.place_for(requests[1], ids("b x a c")) == :before("a")
   expect session.place_for(requests[2], ids("a x b c y")) == :end
 }
 
-test "or else before the first row from its place on that's still there" {
+test "the first item to arrive goes before the first row from its place on that's still there" {
   var session = Session.new()
   requests = drag(edit session, "todo", cards_called("x y z"), before_b())
   expect session.place_for(requests[0], ids("a n c")) == :before("c")

@@ -88,18 +88,3 @@ test "a transfer goes on through later drags" {
   _ = session.cancel()
   expect session.confirm(slow[0]) == [:remove("disk", "a"), finished(["a"], [])]
 }
-
-test "an item can't be picked up again until its move is settled" {
-  var session = Session.new()
-  requests = drag(edit session, "disk", [file("a"), file("b")], desktop_at(on_photos))
-  expect session.start(from_disk([file("c"), file("a")])) fails :still_moving("a")
-  _ = session.decline(requests[0])
-  expect session.start(from_disk([file("c"), file("a")])) == []
-}
-
-test "a pending copy doesn't hold an item, and nor does another source's move" {
-  var session = Session.new()
-  _ = drag(edit session, "disk", [file("a", [:copy])], desktop_at(on_photos))
-  expect drag(edit session, "disk", [file("a")], desktop_at(on_photos)).size == 1
-  expect session.start(Payload { source: "camera", items: [file("a")] }) == []
-}

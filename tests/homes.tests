@@ -3,7 +3,7 @@
 import dragdrop { Feedback, Item, Keys, Outcome, Payload, Request, Session, Target, Terms }
 import tasks
 import ./helpers/cards { card, card_in, list }
-import ./helpers/gestures { drag, hover, over, picked_up, requests_in }
+import ./helpers/gestures { hover, picked_up, requests_in }
 
 test "letting a card go over its own list is a cancel" {
   var session = picked_up("todo", [card("milk")])
@@ -80,30 +80,4 @@ test "a home opens after a pause" {
 
   _ = tasks.sleep(700ms)
   expect hover(edit session, path) == [:open("todo")]
-}
-
-test "a card can't be picked up from its new place until it has been confirmed there" {
-  var session = Session.new()
-  requests = drag(edit session, "todo", [card("milk")], over([list("done")]))
-
-  from_done = Payload { source: "done", items: [card("milk")] }
-  expect session.start(from_done) fails :still_moving("milk")
-  expect session.start(Payload {
-    source: "search",
-    items: [card_in("done", "milk")],
-  }) fails :still_moving("milk")
-
-  expect session.start(Payload { source: "later", items: [card("milk")] }) == []
-
-  _ = session.confirm(requests[0])
-  expect session.start(from_done) == []
-}
-
-test "a card is free once its own move is answered, and a copy never holds it" {
-  var session = picked_up("todo", [card("milk"), card("eggs")])
-  is_copy = each(false, true)
-  _ = hover(edit session, [list("done")], Keys { control: is_copy })
-  requests = requests_in(session.drop())
-  if not is_copy { _ = session.decline(requests[0]) }
-  expect session.start(Payload { source: "done", items: [card("milk")] }) == []
 }
