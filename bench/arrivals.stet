@@ -5,6 +5,7 @@ import dragdrop {
   Item, Keys, Layout, Payload, Place, Point, Rect, Request, Row, Scene, Session, Target, Terms,
 }
 import random
+import ./report { report }
 
 const count = 100_000
 const cards: List<Terms> = [Terms { format: "card", effects: [:move, :copy] }]
@@ -71,7 +72,7 @@ fn time_arrivals(order: Order) {
   }
 
   if rows.ids() != ["a"] + ids + ["b"] { panic("the items landed out of order") }
-  Console.print("{count} landed in order, arriving {order}: {spent}")
+  report("{count} landed in order, arriving {order}", spent)
 }
 
 fn main() {

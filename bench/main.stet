@@ -1,19 +1,25 @@
-// Times each stage of moving 100,000 files in a scene of 100,000 folders, then a drag of
-// pictures onto a converter that lists every format that it knows, and drags over a list of 100,000
-// rows. Last, it adds items to a small drag and to a large one.
+// Times each stage of some large drags.
 
 import dragdrop { Item, Keys, Layout, Payload, Point, Rect, Row, Scene, Session, Target, Terms }
+import ./report { report }
 
 const count = 100_000
 const files: List<Terms> = [Terms { format: "text/uri-list", effects: [:move, :copy, :link] }]
 
-fn lap(edit since: MonotonicTime, stage: Str, calls: Int = 1) {
-  now = Clock.monotonic()
-  Console.print("{stage}: {(now - since) / calls}")
-  since = now
+fn main() {
+  move_among_folders()
+  reach_converter()
+  drag_over_list()
+  add_items()
 }
 
-fn main() {
+fn lap(edit since: MonotonicTime, stage: Str, calls: Int = 1) {
+  report(stage, (Clock.monotonic() - since) / calls)
+  since = Clock.monotonic()
+}
+
+// Moves 100,000 files, in a scene of 100,000 folders.
+fn move_among_folders() {
   var since = Clock.monotonic(), scene = Scene.new(), session = Session.new()
   scene.add(Target { id: "list" }, Rect { x: 0.0, y: 0.0, width: 100.0, height: F64(count) })
   for row in 0..count {
@@ -54,11 +60,9 @@ fn main() {
   }
 
   lap(edit since, "confirm and remove {removed}")
-  reach_converter()
-  drag_over_list()
-  gather()
 }
 
+// Drags pictures onto a converter that lists every format that it knows.
 fn reach_converter() {
   var scene = Scene.new(), session = Session.new()
   accepts = List.filled_by(1_000, number => Terms { ..files[0], format: "image/x-{number}" })
@@ -72,6 +76,7 @@ fn reach_converter() {
   lap(edit since, "match 10,000 items with 1,000 formats, {session.feedback().badge}")
 }
 
+// Reorders one of 100,000 rows, then nearly all of them, and then places a new one.
 fn drag_over_list() {
   row_ids = List.filled_by(count, number => "file {number}")
   rows = List.filled_by(count, at => Row {
@@ -114,7 +119,8 @@ fn drag_over_list() {
   }
 }
 
-fn gather() {
+// Adds to a small drag, and to one of 100,000 items.
+fn add_items() {
   var scene = Scene.new()
   scene.add(Target { id: "tray", accepts: files }, Rect { x: 0.0, y: 0.0, width: 1.0, height: 1.0 })
   for (picked, added) in [(1, 1_000), (count, 100)] {
