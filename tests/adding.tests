@@ -1,7 +1,7 @@
 // Adding an item to a drag that's under way.
 
 import dragdrop {
-  AddError, Feedback, Item, Keys, Notice, Outcome, Payload, Request, Scene, Session, Target, Terms,
+  AddError, Feedback, Item, Keys, Outcome, Payload, Request, Scene, Session, Target, Terms,
 }
 import tasks
 import ./helpers/cards { card, cards_called, column, list, scene_with, square }

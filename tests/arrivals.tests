@@ -1,6 +1,6 @@
 // Asks where to store an item that comes late, after the list has changed.
 
-import dragdrop { Item, Outcome, Payload, Request, Session }
+import dragdrop { Item, Outcome, Request, Session }
 import ./helpers/cards { card, card_in, cards_called, ids, in_list, list, scene_with }
 import ./helpers/gestures { Spot, drag, hover_at, over, picked_up, requests_in, settle }
 

@@ -1,4 +1,4 @@
-import dragdrop { Item, Keys, Notice, Outcome, Payload, Request, Session }
+import dragdrop { Keys, Notice, Outcome, Request, Session }
 import ./helpers/desktop {
   desktop_at, dragging, file, from_disk, on_bin, on_label, on_photos, outside, point_at,
 }

@@ -1,6 +1,6 @@
 // Drops that overlap in time, where the item of one is the target of another.
 
-import dragdrop { Feedback, Item, Keys, Notice, Payload, Request, Session, Target }
+import dragdrop { Feedback, Item, Keys, Payload, Request, Session, Target }
 import tasks
 import ./helpers/desktop {
   desktop_at, dragging, file, folder, from_disk, on_bin, on_photos, on_trips, on_window, point_at,

@@ -1,6 +1,6 @@
 // Drags to and from the targets where an item already lives.
 
-import dragdrop { Feedback, Item, Keys, Outcome, Payload, Request, Session, Target, Terms }
+import dragdrop { Feedback, Item, Keys, Outcome, Payload, Request, Target, Terms }
 import tasks
 import ./helpers/cards { card, card_in, list }
 import ./helpers/gestures { hover, picked_up, requests_in }

@@ -1,6 +1,6 @@
 // Homes and own targets that aren't in the scene at the pick-up.
 
-import dragdrop { Feedback, Item, Keys, Notice, Payload, Point, Scene, Session, Target }
+import dragdrop { Feedback, Item, Notice, Payload, Point, Scene, Session, Target }
 import tasks
 import ./helpers/cards { card, list }
 import ./helpers/desktop { span }

@@ -1,7 +1,7 @@
 // Lets a user drag folders around a slow disk, whose program does just what its notices say. It
 // knows none of the package's rules, and only checks that nothing is lost.
 
-import dragdrop { Item, Keys, Notice, Payload, Point, Rect, Request, Scene, Session, Target }
+import dragdrop { Item, Keys, Notice, Payload, Point, Rect, Request, Scene, Session }
 import ../helpers/desktop { file, folder }
 import ../helpers/gestures { drag }
 

@@ -1,9 +1,6 @@
 // Lists of cards for the tests to drag between. A list is both a source and a target.
 
-import dragdrop {
-  Item, Keys, Layout, Notice, Payload, Place, Point, Rect, Request, Row, Scene, Session, Target,
-  Terms,
-}
+import dragdrop { Item, Layout, Place, Rect, Row, Scene, Target, Terms }
 import ./gestures { Spot, at_height }
 
 const cards: List<Terms> = [Terms { format: "card", effects: [:move, :copy] }]
