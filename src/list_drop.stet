@@ -104,7 +104,7 @@ pub fn ListDrop.place_for(self, item: Text, rows: [Text]) -> Place {
 
 // If a declined item has been added to the list, something else put it there, so it says nothing
 // about the line.
-fn ListDrop.is_arrival(self, id: Text, added: Set<Text>) -> Bool {
+inline fn ListDrop.is_arrival(self, id: Text, added: Set<Text>) -> Bool {
   added.has(id) and @answer_to(id) != :declined
 }
 
