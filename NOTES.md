@@ -38,5 +38,4 @@
 - If the rows that `place_for` is given repeat an id, the first one counts.
 - A container opens even if it refuses the payload. Closing it again is up to the program.
 - Pressing a key doesn't end a pause.
-- A folder that's receiving can't be picked up, even to copy it, until the whole transfer has
-  finished.
+- A folder that's still receiving can't be picked up even to copy it.
